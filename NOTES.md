@@ -1,0 +1,17 @@
+# Notes
+
+## Open questions about the spec
+- **Which corners count after a washout?** Those of the area that still touches the ground, including the new ones that the washout cuts. A corner of the footing that hangs over the gap has no pressure, so it isn't checked.
+- **What if several corners would lift equally?** All of them are named, so that the answer doesn't depend on how the corners were listed.
+- **What if a washout leaves no ground at all?** Every load fails. That's the one failure that names no corner, since none is left.
+- **Do washouts add up?** No. Each is checked by itself, against the whole footing. Portions that are given the same name wash away together.
+- **How heavy is a load?** The spec gives only positions, and the weight doesn't change whether a corner lifts. So each load is the resultant of all the downward forces, the footing's own weight included, and pressures are multiples of the average pressure.
+
+## Rules that must always hold
+1. A load passes exactly when no corner has negative pressure.
+2. A failure names the corner that would lift the most.
+3. The ground's pressure balances the load, in force and in both moments.
+4. The area, center, second moments and kern are exact. Nothing is rounded before it's printed.
+5. No result depends on which corner is listed first, or on which way round the corners go.
+6. A load inside the kern or on its edge passes, and one outside it fails.
+7. Ground under a hole or a washout carries nothing, and is taken away only once where they overlap.
