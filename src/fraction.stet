@@ -1,0 +1,78 @@
+// Exact fractions of any size, as they're read, compared and printed.
+import big { Integer, Nat }
+import system
+
+// The places that `rounded` keeps.
+const decimal_places = 3
+
+// A fraction is only put in lowest terms when it's printed, since that's far slower than comparing
+// two. So use `compare`, and not `==`.
+pub data Fraction { numerator: Integer, denominator: Integer } where denominator.sign() > 0
+
+pub spec fn Fraction.is_at_most(self, other: Fraction) -> Bool {
+  @numerator.value() * other.denominator.value() <= other.numerator.value() * @denominator.value()
+}
+
+// Returns -1, 0 or 1, as this fraction is less than, equal to or greater than the other.
+pub fn Fraction.compare(self, other: Fraction) -> Int {
+  claim (result <= 0) == @is_at_most(other)
+  claim (result >= 0) == other.is_at_most(self)
+
+  @numerator.mul(other.denominator).compare(other.numerator.mul(@denominator))
+}
+
+// Divides a number by one of its factors.
+pub fn exact_quotient(number: Integer, factor: Integer) -> Integer {
+  claim factor.value() != 0
+  claim result.value() * factor.value() == number.value()
+
+  division = number.div_rem_truncated(factor) else panic("a factor is never zero")
+  if not division.remainder.is_zero() { panic("a factor leaves no remainder") }
+  division.quotient
+}
+
+// Returns the greatest common divisor.
+pub fn common_factor(a: Integer, b: Integer) -> Integer {
+  claim result.value() >= 0
+
+  a.magnitude.gcd(b.magnitude).to_integer()
+}
+
+// Reads a whole number, a decimal or a fraction, such as 1200, -12.5 or 4000/3.
+pub fn Fraction.parse(text: Str) -> Fraction? {
+  if text.cut('/') is (above, some(below)) {
+    denominator = (try Nat.parse_decimal(below, system.no_limit)).to_integer()
+    if denominator.is_zero() { return none }
+    return Fraction { numerator: try Integer.parse_decimal(above, system.no_limit), denominator }
+  }
+
+  (whole, after_point) = text.cut('.')
+  decimals = after_point else ""
+  if not decimals.bytes.all(byte => byte.is_digit()) { return none }
+  Fraction {
+    numerator: try Integer.parse_decimal("{whole}{decimals}", system.no_limit),
+    denominator: Integer.from_int(10).pow(decimals.size),
+  }
+}
+
+// Returns the fraction in lowest terms, such as 4000/3, or a whole number by itself.
+pub fn Fraction.exact(self) -> Text {
+  factor = common_factor(@numerator, @denominator)
+  numerator = exact_quotient(@numerator, factor)
+  if factor == @denominator { return "{numerator}" }
+  "{numerator}/{exact_quotient(@denominator, factor)}"
+}
+
+// Returns the nearest decimal, such as 1333.333, or a whole number by itself. A negative number
+// always keeps its sign, so that a corner that barely lifts shows -0.000.
+pub fn Fraction.rounded(self) -> Text {
+  division = @numerator.div_rem_truncated(@denominator) else panic("a denominator is never zero")
+  if division.remainder.is_zero() { return "{division.quotient}" }
+
+  scaled = @numerator.abs().mul_int(10.pow(decimal_places))
+  units = scaled.div_rounded(@denominator, :half_even) else panic("a denominator is never zero")
+  digits = units.decimal().pad_start(decimal_places + 1, '0')
+  point = digits.size - decimal_places
+  sign = if @numerator.negative { "-" } else { "" }
+  "{sign}{digits[..point]}.{digits[point..]}"
+}
