@@ -1,0 +1,94 @@
+// Exact points and lines. Each is three whole numbers, so that testing one against another needs
+// no division. x runs to the right, and y up.
+import big { Integer }
+import ./fraction { Fraction, common_factor, exact_quotient }
+
+// The point (x / scale, y / scale), in millimeters. `Point.new` puts it in lowest terms, so `==`
+// compares positions.
+pub type Point { pub readonly x: Integer, pub readonly y: Integer, pub readonly scale: Integer }
+  where scale.sign() > 0
+
+// The line on which a x + b y + c is zero. It has a direction, and that sum is positive on its
+// left.
+pub data Line { a: Integer, b: Integer, c: Integer }
+
+fn lowest_terms(a: Integer, b: Integer, c: Integer) -> (Integer, Integer, Integer) {
+  factor = common_factor(a, common_factor(b, c))
+  (exact_quotient(a, factor), exact_quotient(b, factor), exact_quotient(c, factor))
+}
+
+pub fn Point.new(x: Integer, y: Integer, scale: Integer) -> Point {
+  require not scale.is_zero()
+
+  // Reducing the numbers doesn't move the point.
+  claim result.x.value() * scale.value() == x.value() * result.scale.value()
+  claim result.y.value() * scale.value() == y.value() * result.scale.value()
+
+  (new_x, new_y, new_scale) = lowest_terms(x, y, scale)
+  if new_scale.negative {
+    return Point { x: new_x.neg(), y: new_y.neg(), scale: new_scale.neg() }
+  }
+
+  Point { x: new_x, y: new_y, scale: new_scale }
+}
+
+// Reads two numbers with a comma between them, such as 1200,-350.5.
+pub fn Point.parse(text: Str) -> Point? {
+  (before, after) = text.cut(',')
+  x = try Fraction.parse(before)
+  y = try Fraction.parse(try after)
+  Point(
+    x.numerator.mul(y.denominator),
+    y.numerator.mul(x.denominator),
+    x.denominator.mul(y.denominator),
+  )
+}
+
+pub fn Point.coordinates(self) -> (Fraction, Fraction) {
+  (Fraction { numerator: @x, denominator: @scale }, Fraction { numerator: @y, denominator: @scale })
+}
+
+pub fn Point.exact(self) -> Text {
+  (x, y) = @coordinates()
+  "({x.exact()}, {y.exact()})"
+}
+
+pub fn Point.rounded(self) -> Text {
+  (x, y) = @coordinates()
+  "({x.rounded()}, {y.rounded()})"
+}
+
+// Orders points by x, and then by y. Points on one line are then in their order along it.
+pub fn Point.is_before(self, other: Point) -> Bool {
+  by_x = @x.mul(other.scale).compare(other.x.mul(@scale))
+  by_x < 0 or (by_x == 0 and @y.mul(other.scale).compare(other.y.mul(@scale)) < 0)
+}
+
+// Returns the line in lowest terms, so that `==` finds the same line with the same direction.
+pub fn Line.through(from: Point, to: Point) -> Line {
+  require from != to
+
+  (a, b, c) = lowest_terms(
+    from.y.mul(to.scale).sub(to.y.mul(from.scale)),
+    to.x.mul(from.scale).sub(from.x.mul(to.scale)),
+    from.x.mul(to.y).sub(to.x.mul(from.y)),
+  )
+  Line { a, b, c }
+}
+
+// Returns 1 if the point is on the line's left, -1 if it's on its right, and 0 if it's on the line.
+pub fn Line.side(self, point: Point) -> Int {
+  @a.mul(point.x).add(@b.mul(point.y)).add(@c.mul(point.scale)).sign()
+}
+
+// Returns the point where two lines meet. They mustn't be parallel.
+pub fn Line.intersection(self, other: Line) -> Point {
+  Point(
+    @b.mul(other.c).sub(@c.mul(other.b)),
+    @c.mul(other.a).sub(@a.mul(other.c)),
+    @a.mul(other.b).sub(@b.mul(other.a)),
+  )
+}
+
+// Returns true if the line visits its points in the order of `is_before`.
+pub fn Line.runs_forward(self) -> Bool { @b.sign() > 0 or (@b.is_zero() and @a.negative) }
