@@ -1,0 +1,79 @@
+// The shape of an outline, a hole or a washout.
+import ./geometry { Line, Point }
+
+pub data Edge { from: Point, to: Point }
+
+// A polygon that doesn't cross or touch itself. However its corners were listed, they're kept
+// counterclockwise from the leftmost, so that nothing computed from them can depend on the listing.
+pub type Polygon { pub readonly corners: List<Point> }
+
+pub type Flaw = too_few_corners | repeats(Point) | touches_itself(Point) | crosses_itself(Point)
+
+pub fn Polygon.of(corners: [Point]) -> Polygon {
+  if corners.size < 3 { fail Flaw.too_few_corners }
+  refuse_repeats(corners)
+  counterclockwise(from_leftmost(corners))
+}
+
+// Returns the edges, each with the polygon's inside on its left.
+pub fn Polygon.edges(self) -> List<Edge> { edges_around(@corners) }
+
+pub fn edges_around(corners: [Point]) -> List<Edge> {
+  List.filled_by(corners.size, at => Edge {
+    from: corners[at],
+    to: corners[(at + 1) % corners.size],
+  })
+}
+
+pub fn Edge.line(self) -> Line { Line.through(@from, @to) }
+
+fn refuse_repeats(corners: [Point]) {
+  var seen = Set<Point>()
+  for corner in corners {
+    if seen.has(corner) { fail Flaw.repeats(corner) }
+    seen.add(corner)
+  }
+}
+
+// Lists the same corners from the leftmost, or from the lowest of those if there are several.
+fn from_leftmost(corners: [Point]) -> List<Point> {
+  var first = 0
+  for at, corner in corners {
+    if corner.is_before(corners[first]) { first = at }
+  }
+
+  corners[first..] + corners[..first]
+}
+
+fn counterclockwise(take corners: List<Point>) -> Polygon {
+  refuse_self_contact(corners)
+
+  // A polygon always bulges at its leftmost corner, so the turn there shows which way it goes.
+  if Line.through(corners[0], corners[1]).side(corners[corners.size - 1]) < 0 {
+    corners[1..].reverse()
+  }
+
+  Polygon { corners }
+}
+
+fn refuse_self_contact(corners: [Point]) {
+  edges = edges_around(corners)
+  lines = edges.map(edge => edge.line())
+  for at, edge in edges {
+    sides = corners.map(corner => lines[at].side(corner))
+    for other, corner in corners {
+      if sides[other] == 0 and edge.surrounds(corner) { fail Flaw.touches_itself(corner) }
+
+      straddles_line = sides[other] * sides[(other + 1) % corners.size] < 0
+      if straddles_line and lines[other].side(edge.from) * lines[other].side(edge.to) < 0 {
+        fail Flaw.crosses_itself(lines[at].intersection(lines[other]))
+      }
+    }
+  }
+}
+
+// Returns true if a point on the edge's line lies strictly between its ends.
+fn Edge.surrounds(self, point: Point) -> Bool {
+  (@from.is_before(point) and point.is_before(@to))
+    or (@to.is_before(point) and point.is_before(@from))
+}

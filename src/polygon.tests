@@ -1,0 +1,41 @@
+import ./helpers { Peg, point, points }
+
+expect Polygon.of([]) fails :too_few_corners
+expect Polygon.of(points("0,0 1,1")) fails :too_few_corners
+
+fn flaw(corners: Str) -> Flaw? {
+  _ = Polygon.of(points(corners)) catch found { return found }
+  none
+}
+
+expect flaw("0,0 4,0 4.0,0 0,4") == :repeats(point("4,0"))
+expect flaw("0,0 1,1 2,0 2,2 1,1 0,2") == :repeats(point("1,1"))
+expect flaw("0,0 1,2 1,0 0,1") == :crosses_itself(point("1/3,2/3"))
+expect flaw("0,0 4,0 4,4 2,0 0,4") == :touches_itself(point("2,0"))
+expect flaw("0,0 1,1 2,2") == :touches_itself(point("1,1"))
+expect flaw("0,0 6,0 4,0 4,4") == :touches_itself(point("4,0"))
+
+test "a corner may lie on a straight side, or in line with another side" {
+  expect flaw("0,0 2,0 4,0 4,4 0,4 0,2") is none
+  expect flaw("0,0 1,0 1,1 2,1 2,0 3,0 3,2 0,2") is none
+}
+
+test "corners are kept counterclockwise from the leftmost" {
+  expect Polygon.of(points("4,4 4,0 0,0 0,2 0,4")).corners == points("0,0 4,0 4,4 0,4 0,2")
+}
+
+fn kept_corners(corners: [Point]) -> List<Point>? {
+  polygon = Polygon.of(corners) catch _ { return none }
+  polygon.corners
+}
+
+type FewPegs = List<Peg> where 3 <= it.size <= 6
+
+test "a polygon is the same from any corner, either way round" (pegs: FewPegs) {
+  corners = pegs.map(peg => peg.point())
+  for first in 0..corners.size {
+    relisted = corners[first..] + corners[..first]
+    expect kept_corners(relisted) == kept_corners(corners)
+    expect kept_corners(relisted.reversed()) == kept_corners(corners)
+  }
+}
