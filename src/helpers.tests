@@ -1,11 +1,39 @@
 // Short ways to write shapes in tests.
 import ./geometry { Point }
+import ./polygon { Polygon }
+import ./region { Region }
 
 pub fn point(text: Str) -> Point { Point.parse(text) else panic("not a point") }
 pub fn points(text: Str) -> List<Point> { text.words().map(word => point(word)) }
+pub fn shape(text: Str) -> Polygon { Polygon.of(points(text)) }
+
+pub fn cut(outline: Str, cuts: [Str]) -> Region {
+  Region.difference([shape(outline)], cuts.map(corners => shape(corners)))
+}
 
 // Generated shapes lie on a small grid, so that their corners and edges often coincide.
 pub type Step = Int where 0 <= it <= 6
 pub data Peg { x: Step, y: Step }
 
 pub fn Peg.point(self) -> Point { point("{@x},{@y}") }
+
+pub data Sketch { pegs: [Peg; 7] }
+
+// Grows a polygon a peg at a time, leaving out each peg that would spoil it.
+pub fn Sketch.polygon(self) -> Polygon? {
+  var corners = [@pegs[0], @pegs[1]].map(peg => peg.point())
+  var grown: Polygon? = none
+  for peg in @pegs[2..] {
+    grown = Polygon.of(corners + [peg.point()]) catch _ { continue }
+    corners.push(peg.point())
+  }
+
+  grown
+}
+
+// A generated outline, with up to three shapes cut out of it.
+pub data Site { outline: Sketch, cuts: [Sketch?; 3] }
+
+pub fn Site.kept(self) -> List<Polygon> { [@outline].filter_map(sketch => sketch.polygon()) }
+pub fn Site.removed(self) -> List<Polygon> { @cuts.filter_map(sketch => (try sketch).polygon()) }
+pub fn Site.region(self) -> Region { Region.difference(@kept(), @removed()) }
