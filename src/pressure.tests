@@ -1,0 +1,24 @@
+import ./helpers { Site, cut, point, points }
+
+fn pressures(outline: Str, load: Str) -> Text {
+  pressure = Pressure.under(Section.of(cut(outline, [])), point(load))
+  points(outline).map(corner => pressure.at(corner).exact()).join(" ")
+}
+
+test "a rectangle has 1 ± 6 e / b ± 6 f / h at its corners" {
+  expect pressures("0,0 6,0 6,4 0,4", "4,2") == "0 2 2 0"
+  expect pressures("0,0 6,0 6,4 0,4", "4,3") == "-3/2 1/2 7/2 3/2"
+}
+
+test "a triangle's product of inertia tilts the plane" {
+  expect pressures("0,0 8,0 0,4", "4,1") == "0 3 0"
+  expect pressures("0,0 8,0 0,4", "8,0") == "-3 9 -3"
+}
+
+test "a centered load presses evenly" (site: Site) {
+  region = site.region()
+  if region.is_empty() { return }
+  section = Section.of(region)
+  pressure = Pressure.under(section, section.center())
+  for corner in region.corners() { expect pressure.at(corner).exact() == "1" }
+}

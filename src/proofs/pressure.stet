@@ -1,0 +1,36 @@
+// Why Cramer's rule balances the load.
+part of pressure
+
+spec data Vector { x: Int, y: Int, z: Int }
+
+spec fn values(column: Column) -> Vector {
+  Vector { x: column.0.value(), y: column.1.value(), z: column.2.value() }
+}
+
+spec fn volume(u: Vector, v: Vector, w: Vector) -> Int {
+  u.x * (v.y * w.z - v.z * w.y) + u.y * (v.z * w.x - v.x * w.z) + u.z * (v.x * w.y - v.y * w.x)
+}
+
+proof fn cramer(u: Vector, v: Vector, w: Vector, t: Vector, k: Int, a: Int, b: Int, c: Int) {
+  require a == volume(t, v, w) * k, b == volume(u, t, w) * k, c == volume(u, v, t) * k
+
+  claim a * u.x + b * v.x + c * w.x == volume(u, v, w) * k * t.x
+  claim a * u.y + b * v.y + c * w.y == volume(u, v, w) * k * t.y
+  claim a * u.z + b * v.z + c * w.z == volume(u, v, w) * k * t.z
+}
+
+proof fn solution_balances(pressure: Pressure, section: Section, load: Point) {
+  spec u = values((section.xx, section.xy, section.x))
+  spec v = values((section.xy, section.yy, section.y))
+  spec w = values((section.x, section.y, section.one))
+  spec t = values((load.x, load.y, load.scale))
+
+  require pressure.a.value() == volume(t, v, w) * w.z
+  require pressure.b.value() == volume(u, t, w) * w.z
+  require pressure.c.value() == volume(u, v, t) * w.z
+  require pressure.denominator.value() == volume(u, v, w) * t.z
+
+  claim pressure.balances(section, load)
+
+  cramer(u, v, w, t, w.z, pressure.a.value(), pressure.b.value(), pressure.c.value())
+}
