@@ -13,12 +13,50 @@ pub spec fn Fraction.is_at_most(self, other: Fraction) -> Bool {
   @numerator.value() * other.denominator.value() <= other.numerator.value() * @denominator.value()
 }
 
+pub fn Fraction.is_negative(self) -> Bool {
+  claim result == (@numerator.value() < 0)
+
+  proof @numerator.equals_by_value(Integer.from_int(0))
+  @numerator.sign() < 0
+}
+
 // Returns -1, 0 or 1, as this fraction is less than, equal to or greater than the other.
 pub fn Fraction.compare(self, other: Fraction) -> Int {
   claim (result <= 0) == @is_at_most(other)
   claim (result >= 0) == other.is_at_most(self)
 
   @numerator.mul(other.denominator).compare(other.numerator.mul(@denominator))
+}
+
+pub fn least(fractions: [Fraction]) -> Fraction {
+  require fractions.size > 0
+
+  claim fractions.has(result)
+  claim every other in fractions { result.is_at_most(other) }
+
+  var best = 0
+  for at, candidate in fractions {
+    invariant every earlier in 0..at { fractions[best].is_at_most(fractions[earlier]) }
+
+    if candidate.compare(fractions[best]) < 0 {
+      prove every earlier in 0..at { candidate.is_at_most(fractions[earlier]) } by {
+        order_is_transitive(candidate, fractions[best], fractions[earlier])
+      }
+
+      best = at
+    }
+  }
+
+  fractions[best]
+}
+
+proof fn order_is_transitive(a: Fraction, b: Fraction, c: Fraction) {
+  claim if a.is_at_most(b) and b.is_at_most(c) { a.is_at_most(c) }
+}
+
+pub proof fn order_keeps_signs(a: Fraction, b: Fraction) {
+  about a.is_at_most(b)
+  claim if a.is_at_most(b) and b.numerator.value() < 0 { a.numerator.value() < 0 }
 }
 
 // Divides a number by one of its factors.
@@ -73,6 +111,6 @@ pub fn Fraction.rounded(self) -> Text {
   units = scaled.div_rounded(@denominator, :half_even) else panic("a denominator is never zero")
   digits = units.decimal().pad_start(decimal_places + 1, '0')
   point = digits.size - decimal_places
-  sign = if @numerator.negative { "-" } else { "" }
+  sign = if @is_negative() { "-" } else { "" }
   "{sign}{digits[..point]}.{digits[point..]}"
 }

@@ -1,4 +1,4 @@
-// The plane of pressure under a loaded footing, and whether it lifts a corner.
+// The plane of pressure under a loaded footing.
 import big { Integer }
 import ./fraction { Fraction }
 import ./geometry { Point }
@@ -54,6 +54,9 @@ fn determinant(u: Column, v: Column, w: Column) -> Integer {
 }
 
 pub fn Pressure.at(self, point: Point) -> Fraction {
+  claim result.numerator.value() == @weighted(point.x, point.y, point.scale)
+  claim result.denominator.value() == @denominator.value() * point.scale.value()
+
   Fraction {
     numerator: @a.mul(point.x).add(@b.mul(point.y)).add(@c.mul(point.scale)),
     denominator: @denominator.mul(point.scale),
