@@ -76,10 +76,13 @@ pub fn Line.through(from: Point, to: Point) -> Line {
   Line { a, b, c }
 }
 
-// Returns 1 if the point is on the line's left, -1 if it's on its right, and 0 if it's on the line.
-pub fn Line.side(self, point: Point) -> Int {
-  @a.mul(point.x).add(@b.mul(point.y)).add(@c.mul(point.scale)).sign()
+// Returns a x + b y + c z.
+pub fn Line.weigh(self, x: Integer, y: Integer, z: Integer) -> Integer {
+  @a.mul(x).add(@b.mul(y)).add(@c.mul(z))
 }
+
+// Returns 1 if the point is on the line's left, -1 if it's on its right, and 0 if it's on the line.
+pub fn Line.side(self, point: Point) -> Int { @weigh(point.x, point.y, point.scale).sign() }
 
 // Returns the point where two lines meet. They mustn't be parallel.
 pub fn Line.intersection(self, other: Line) -> Point {

@@ -36,7 +36,7 @@ fn refuse_repeats(corners: [Point]) {
 }
 
 // Lists the same corners from the leftmost, or from the lowest of those if there are several.
-fn from_leftmost(corners: [Point]) -> List<Point> {
+pub fn from_leftmost(corners: [Point]) -> List<Point> {
   var first = 0
   for at, corner in corners {
     if corner.is_before(corners[first]) { first = at }
