@@ -1,0 +1,63 @@
+import ./helpers { point, shape }
+
+const square = "outline 0,0 6,0 6,6 0,6\n"
+
+fn design_of(text: [u8]) -> Design { parse(text.split('\n').map(line => copy line)) }
+
+fn complaint(text: [u8]) -> Text {
+  _ = design_of(text) catch mistake { return mistake.message }
+  "accepted"
+}
+
+test "statements come in any order, and may have comments and run over several lines" {
+  design = design_of("""
+    # A pier
+    load wind 4.5,3  # from the west
+    washout flood 0,0 1,0 0,1
+    outline 0,0 6,0
+
+      # The far side
+      6,6\t0,6 0,0
+    hole 2,2 3,2 2,3
+    load dead 3,3
+    washout flood
+    6,6 5,6 6,5
+    """)
+  expect design.footing == Footing(shape("0,0 6,0 6,6 0,6"), [shape("2,2 3,2 2,3")])
+  expect design.loads.keys() == ["wind", "dead"]
+  expect design.loads.values() == [point("9/2,3"), point("3,3")]
+  expect design.washouts.keys() == ["flood"]
+  expect design.washouts["flood"] == [shape("0,0 1,0 0,1"), shape("6,6 5,6 6,5")]
+}
+
+expect complaint("") == "there's no outline"
+expect complaint(square + square) == "line 2: there's already an outline"
+expect complaint("0,0") == `line 1: expected outline, hole, load or washout, but found "0,0"`
+
+expect complaint(square + "laod a 1,1")
+  == `line 2: expected outline, hole, load or washout, but found "laod"`
+
+expect complaint("outline 0,0\n6, 0")
+  == `line 2: expected a point such as 1200,-350.5, but found "6,"`
+
+expect complaint("outline 0,0 1,1 0,0") == "line 1: the outline needs at least three corners"
+expect complaint("outline 0,0 1,0 1,0 0,1") == "line 1: the outline lists the corner (1, 0) twice"
+expect complaint(square + "hole 1,1 2,2 3,3") == "line 2: the hole touches itself at (2, 2)"
+
+expect complaint(square + "washout a 0,0 2,2 2,0 0,2")
+  == "line 2: the washout crosses itself at (1, 1)"
+
+expect complaint(square + "hole 1,1 2,1 1,2\nhole 5,5 7,5 5,6")
+  == "line 3: the hole reaches outside the outline"
+
+expect complaint(square + "hole 0,0 6,0 6,6 0,6") == "the holes leave nothing of the footing"
+
+expect complaint(square + "load a 1,1\nload a 2,2") == "line 3: there's already a load named a"
+expect complaint(square + "load a 1,1\n2,2") == "line 2: a load has a name and one position x,y"
+expect complaint(square + "load") == "line 2: a load needs a name first, with no comma in it"
+
+expect complaint(square + "washout 0,0 1,0 1,1 0,1")
+  == "line 2: a washout needs a name first, with no comma in it"
+
+expect complaint([0xff]) == "line 1: this isn't UTF-8 text"
+expect complaint(square + "load a{Char(0x1b)}[2J 1,1") == "line 2: this has a control character"
