@@ -1,0 +1,80 @@
+// These tests run the real main on a simulated machine.
+import server/scenarios { CommandResult, run_command }
+
+const rectangle = "outline 0,0 6,0 6,4 0,4\n"
+
+fn with_tool(scene: fn()) {
+  scenarios.run(main, autostart: false, files: [("pad", rectangle + "load dead 3,2\n")], scene)
+}
+
+test "the check is repeated for each washout" with scenarios {
+  design = rectangle + "load dead 3,2\nwashout west 0,0 2,0 2,4 0,4\nwashout all 0,0 20,0 0,20"
+  expected = """
+    Full support
+      area (mm^2)       24
+      center (mm)       (3, 2)
+      Ixx (mm^4)        32
+      Iyy (mm^4)        72
+      Ixy (mm^4)        0
+      kern (mm)         (2, 2)
+                        (3, 4/3) ~ (3, 1.333)
+                        (4, 2)
+                        (3, 8/3) ~ (3, 2.667)
+      load dead at (3, 2) passes
+        least pressure  1
+
+    Washout west
+      area (mm^2)       16
+      center (mm)       (4, 2)
+      Ixx (mm^4)        64/3 ~ 21.333
+      Iyy (mm^4)        64/3 ~ 21.333
+      Ixy (mm^4)        0
+      kern (mm)         (10/3, 2) ~ (3.333, 2)
+                        (4, 4/3) ~ (4, 1.333)
+                        (14/3, 2) ~ (4.667, 2)
+                        (4, 8/3) ~ (4, 2.667)
+      load dead at (3, 2) FAILS
+        least pressure  -1/2 ~ -0.500
+        lifts most at   (6, 0)
+                        (6, 4)
+
+    Washout all
+      no ground is left under the footing
+      load dead at (3, 2) FAILS
+
+    3 load checks, 2 failed
+
+    """
+  with_tool(() => {
+    expect run_command("-", input: design) == CommandResult { exit_code: 1, stdout: expected }
+  })
+}
+
+test "it exits with 0 if no load fails" with scenarios {
+  with_tool(() => {
+    passing = run_command("pad")
+    expect passing.exit_code == 0 and passing.stdout.ends_with("\n1 load check, 0 failed\n")
+    unloaded = run_command("-", input: rectangle)
+    expect unloaded.exit_code == 0 and unloaded.stdout.ends_with("\n0 load checks, 0 failed\n")
+  })
+}
+
+test "the report is the same from another corner, and with Windows line endings" with scenarios {
+  with_tool(() => {
+    relisted = "outline 6,4 6,0 0,0 0,4\r\nload dead 3,2\r\n"
+    expect run_command("-", input: relisted) == run_command("pad")
+  })
+}
+
+test "bad input exits with 2, and prints no report" with scenarios {
+  with_tool(() => {
+    expect run_command("x")
+      == CommandResult { exit_code: 2, stderr: "footing: \"x\": no such file or folder\n" }
+    expect run_command("-", input: "outline 0,0 2,2 2,0 0,2") == CommandResult {
+      exit_code: 2,
+      stderr: "footing: line 1: the outline crosses itself at (1, 1)\n",
+    }
+
+    expect run_command("").exit_code == 2
+  })
+}
