@@ -21,6 +21,7 @@ const output_lost = 3
 // Exits with 0 if every load passes, 1 if any fails, and 2 if the input is wrong.
 data Options {
   file: cli.FileOrDash,  // the footing's description, or - for standard input
+  rounded: Bool,         // print only decimals, and leave out the exact fractions
 }
 
 Options is cli.Cli { file as "FILE" }
@@ -38,7 +39,7 @@ fn main() -> u8 {
     return io.report(bad_input, "footing: {system.unquoted_line(mistake.message)}")
   }
 
-  results = Report.of(design)
+  results = Report.of(design, options.rounded)
   io.with_stdout(add => add(results.text)) catch e {
     return io.report(output_lost, "footing: the report is incomplete: {e}")
   }

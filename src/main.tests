@@ -66,6 +66,14 @@ test "the report is the same from another corner, and with Windows line endings"
   })
 }
 
+test "--rounded leaves out the fractions, and hides no failure" with scenarios {
+  with_tool(() => {
+    run = run_command("--rounded -", input: rectangle + "load edge 4.000001,2")
+    expect run.exit_code == 1 and not run.stdout.has('/')
+    expect run.stdout.contains("load edge at (4.000, 2) FAILS\n    least pressure  -0.000\n")
+  })
+}
+
 test "bad input exits with 2, and prints no report" with scenarios {
   with_tool(() => {
     expect run_command("x")

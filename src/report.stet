@@ -7,10 +7,10 @@ import ./kern
 
 const label_width = 16
 
-pub type Report { pub readonly text: Text = "", pub readonly failures: Int = 0 }
+pub type Report { rounded_only: Bool, pub readonly text: Text = "", pub readonly failures: Int = 0 }
 
-pub fn Report.of(design: Design) -> Report {
-  var report = Report {}
+pub fn Report.of(design: Design, rounded_only: Bool) -> Report {
+  var report = Report { rounded_only }
   report.add_case("Full support", design.footing.contact([]), design.loads)
   for name, portions in design.washouts {
     report.add_case("Washout {name}", design.footing.contact(portions), design.loads)
@@ -52,7 +52,8 @@ fn Report.add_verdict(edit self, name: Str, position: Point, verdict: Verdict) {
 
 fn Report.add_load(edit self, name: Str, position: Point, passes: Bool) {
   outcome = if passes { "passes" } else { "FAILS" }
-  @text += "  load {name} at {position.exact()} {outcome}\n"
+  place = if @rounded_only { position.rounded() } else { position.exact() }
+  @text += "  load {name} at {place} {outcome}\n"
   if not passes { @failures += 1 }
 }
 
@@ -67,7 +68,6 @@ fn Report.add_points(edit self, label: Str, points: [Point]) {
 }
 
 fn Report.add_row(edit self, label: Str, exact: Str, rounded: Str) {
-  @text += "  {label.pad_end(label_width)}  {exact}"
-  if rounded != exact { @text += " ~ {rounded}" }
-  @text += "\n"
+  value = if @rounded_only or rounded == exact { "{rounded}" } else { "{exact} ~ {rounded}" }
+  @text += "  {label.pad_end(label_width)}  {value}\n"
 }
