@@ -17,7 +17,8 @@ pub fn Report.of(design: Design, rounded_only: Bool) -> Report {
   }
 
   checks = design.loads.size * (1 + design.washouts.size)
-  report.text += "{checks.with_noun("load check", "load checks")}, {report.failures} failed\n"
+  failed = report.failures.with_commas()
+  report.text += "{checks.with_noun("load check", "load checks")}, {failed} failed\n"
   report
 }
 
