@@ -58,8 +58,23 @@ pub fn Point.rounded(self) -> Text {
   "({x.rounded()}, {y.rounded()})"
 }
 
+pub spec fn Point.precedes(self, other: Point) -> Bool {
+  opaque
+  by_x = @x.value() * other.scale.value() - other.x.value() * @scale.value()
+  by_y = @y.value() * other.scale.value() - other.y.value() * @scale.value()
+  by_x < 0 or (by_x == 0 and by_y < 0)
+}
+
+pub proof fn points_are_ordered(a: Point, b: Point, c: Point) {
+  about a.precedes(b), b.precedes(c)
+  claim not a.precedes(a)
+  claim if a.precedes(b) and b.precedes(c) { a.precedes(c) }
+}
+
 // Orders points by x, and then by y. Points on one line are then in their order along it.
 pub fn Point.is_before(self, other: Point) -> Bool {
+  claim result == @precedes(other)
+
   by_x = @x.mul(other.scale).compare(other.x.mul(@scale))
   by_x < 0 or (by_x == 0 and @y.mul(other.scale).compare(other.y.mul(@scale)) < 0)
 }

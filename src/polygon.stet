@@ -1,6 +1,8 @@
 // The shape of an outline, a hole or a washout.
 import ./geometry { Line, Point }
 
+part proofs/polygon
+
 pub data Edge { from: Point, to: Point }
 
 // A polygon that doesn't cross or touch itself. However its corners were listed, they're kept
@@ -13,6 +15,23 @@ pub fn Polygon.of(corners: [Point]) -> Polygon {
   if corners.size < 3 { fail Flaw.too_few_corners }
   refuse_repeats(corners)
   counterclockwise(from_leftmost(corners))
+}
+
+// The same corners make the same polygon, whichever is listed first.
+pub proof fn first_corner_is_ignored(corners: [Point], relisted: [Point], first: Size) {
+  require first < corners.size and relisted == corners[first..] + corners[..first]
+  require are_apart(corners)
+
+  claim if Polygon.of(corners) returns one and Polygon.of(relisted) returns other { one == other }
+
+  leftmost_ignores_start(corners, relisted, first)
+}
+
+// No two of the corners are in the same place.
+pub spec fn are_apart(corners: [Point]) -> Bool {
+  every i, a in corners {
+    every j, b in corners { i == j or a.precedes(b) or b.precedes(a) }
+  }
 }
 
 // Returns the edges, each with the polygon's inside on its left.
@@ -37,12 +56,25 @@ fn refuse_repeats(corners: [Point]) {
 
 // Lists the same corners from the leftmost, or from the lowest of those if there are several.
 pub fn from_leftmost(corners: [Point]) -> List<Point> {
-  var first = 0
+  first = find_leftmost(corners)
+  corners[first..] + corners[..first]
+}
+
+fn find_leftmost(corners: [Point]) -> Size {
+  require corners.size > 0
+
+  claim result < corners.size
+  claim every i in 0..corners.size { not corners[i].precedes(corners[result]) }
+
+  var best: Size = 0
   for at, corner in corners {
-    if corner.is_before(corners[first]) { first = at }
+    invariant every i in 0..at { not corners[i].precedes(corners[best]) }
+
+    proof geometry.points_are_ordered(corner, corner, corner)
+    if corner.is_before(corners[best]) { best = at }
   }
 
-  corners[first..] + corners[..first]
+  best
 }
 
 fn counterclockwise(take corners: List<Point>) -> Polygon {
