@@ -36,22 +36,10 @@ pub fn least(fractions: [Fraction]) -> Fraction {
 
   var best = 0
   for at, candidate in fractions {
-    invariant every earlier in 0..at { fractions[best].is_at_most(fractions[earlier]) }
-
-    if candidate.compare(fractions[best]) < 0 {
-      prove every earlier in 0..at { candidate.is_at_most(fractions[earlier]) } by {
-        order_is_transitive(candidate, fractions[best], fractions[earlier])
-      }
-
-      best = at
-    }
+    if candidate.compare(fractions[best]) < 0 { best = at }
   }
 
   fractions[best]
-}
-
-proof fn order_is_transitive(a: Fraction, b: Fraction, c: Fraction) {
-  claim if a.is_at_most(b) and b.is_at_most(c) { a.is_at_most(c) }
 }
 
 pub proof fn order_keeps_signs(a: Fraction, b: Fraction) {

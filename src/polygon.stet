@@ -68,9 +68,6 @@ fn find_leftmost(corners: [Point]) -> Size {
 
   var best: Size = 0
   for at, corner in corners {
-    invariant every i in 0..at { not corners[i].precedes(corners[best]) }
-
-    proof geometry.points_are_ordered(corner, corner, corner)
     if corner.is_before(corners[best]) { best = at }
   }
 

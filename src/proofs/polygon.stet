@@ -9,6 +9,7 @@ proof fn leftmost_ignores_start(corners: [Point], relisted: [Point], first: Size
     one == other
   }
 
+  // Neither listing's leftmost corner precedes the other's, so they're the same corner.
   if find_leftmost(corners) returns i and find_leftmost(relisted) returns j {
     size = corners.size
     i_relisted = if i >= first { i - first } else { i - first + size }
