@@ -15,3 +15,15 @@
 5. No result depends on which corner is listed first, or on which way round the corners go.
 6. A load inside the kern or on its edge passes, and one outside it fails.
 7. Ground under a hole or a washout carries nothing, and is taken away only once where they overlap.
+
+## Other rules
+- A shape that crosses or touches itself, or lists a corner twice, is refused. It may end by repeating its first corner.
+- Holes may overlap and touch the outline. A hole that reaches outside it is refused, and so are holes that leave nothing.
+- A washout that misses the footing is allowed, and changes nothing.
+- The footing stays one rigid body, even where its support is in several pieces.
+- A point in the middle of a straight side isn't a corner, and is never named.
+- A load may stand anywhere, even over a hole or outside the outline.
+- A name is one word with no comma or control character. No two loads have the same name.
+- Loads and washouts are reported in the file's order, and tied corners by x and then y.
+- Decimals have three places, with halves rounded to even. A tiny negative number shows as -0.000.
+- Only the first mistake in the input is reported, and then no report is printed.
