@@ -1,5 +1,5 @@
 #!/usr/bin/env python3
-"""Compares the built program with a slow model, on random footings.
+"""Compares the built program's whole report with a slow model's, on random footings.
 
 The model shares no method with the program. It slices the ground into vertical trapezoids,
 integrates them by Simpson's rule, takes pressures from the textbook formula for biaxial bending,
@@ -7,9 +7,11 @@ and finds the kern by clipping a box with each corner's condition.
 """
 import os
 import random
-import re
 import subprocess
+from concurrent.futures import ProcessPoolExecutor
+from decimal import Decimal
 from fractions import Fraction
+from functools import cache
 from itertools import combinations
 
 
@@ -39,7 +41,7 @@ def is_simple(polygon):
 
 def height(edge, x):
     a, b = edge
-    return zero_between(a, b, a[0] - x, b[0] - x)[1]
+    return a[1] + (b[1] - a[1]) * (x - a[0]) / (b[0] - a[0])
 
 
 def spanning(segments, x):
@@ -83,41 +85,107 @@ def clip(polygon, f):
     return kept
 
 
-def check_case(printed, pieces, load):
-    """Checks one block of the report, and returns whether its load should fail."""
-    if not pieces:
-        assert "no ground is left" in printed and "FAILS" in printed
-        return True
+def twice_area(polygon):
+    return sum(turn((0, 0), a, b) for a, b in edges(polygon))
 
-    area = integral(pieces, 0, 0)
-    cx, cy = integral(pieces, 1, 0) / area, integral(pieces, 0, 1) / area
-    ixx = integral(pieces, 0, 2) - area * cy * cy
-    iyy = integral(pieces, 2, 0) - area * cx * cx
-    ixy = integral(pieces, 1, 1) - area * cx * cy
 
-    def pressure(position, point):
-        ex, ey, x, y = position[0] - cx, position[1] - cy, point[0] - cx, point[1] - cy
-        bending = (ex * ixx - ey * ixy) * x + (ey * iyy - ex * ixy) * y
-        return 1 + area * bending / (ixx * iyy - ixy * ixy)
+def is_mid_side(shapes, point):
+    """For a point on the convex hull, tests whether the ground fills half of a tiny square."""
+    reach = Fraction(1, 10 ** 12)
+    covered = 0
+    for shape in (shape for shape in shapes if shape[0][0] <= point[0] <= shape[1][0]):
+        for axis, sign in (0, 1), (0, -1), (1, 1), (1, -1):
+            shape = clip(shape, lambda p: reach - sign * (p[axis] - point[axis]))
+        covered += twice_area(shape)
+    return covered == (2 * reach) ** 2
 
-    corners = {(x, height(edge, x)) for piece in pieces for x in piece[:2] for edge in piece[2:]}
-    kern = [(-99, -99), (99, -99), (99, 99), (-99, 99)]
-    for corner in corners:
-        kern = clip(kern, lambda position: pressure(position, corner))
-    first = kern.index(min(kern))
-    least = min(pressure(load, corner) for corner in corners)
-    expected = [(area,), (cx, cy), (ixx,), (iyy,), (ixy,), *kern[first:], *kern[:first], (least,)]
 
-    rows = [tuple(map(Fraction, row.split(", ")))
-            for row in re.findall(r"  \(?(-?[\d/]+(?:, -?[\d/]+)?)", printed)]
-    assert rows[:len(expected)] == expected
-    assert ("FAILS" in printed) == (least < 0)
+class Ground:
+    """The properties of some trapezoids, taken together."""
 
-    # Slicing adds points along a side, so only the two ends of a tie are sure to be corners.
-    named = set(rows[len(expected):])
-    tied = {corner for corner in corners if pressure(load, corner) == least}
-    assert {min(tied), max(tied)} <= named <= tied if least < 0 else not named
-    return least < 0
+    def __init__(self, pieces):
+        self.area = area = integral(pieces, 0, 0)
+        self.center = cx, cy = integral(pieces, 1, 0) / area, integral(pieces, 0, 1) / area
+        self.ixx = integral(pieces, 0, 2) - area * cy * cy
+        self.iyy = integral(pieces, 2, 0) - area * cx * cx
+        self.ixy = integral(pieces, 1, 1) - area * cx * cy
+        self.shapes = [[(x, height(edge, x))
+                        for x, edge in ((left, bottom), (right, bottom), (right, top), (left, top))]
+                       for left, right, bottom, top in pieces]
+
+        # Slicing adds points along the sides, so these aren't all corners.
+        self.points = sorted({point for shape in self.shapes for point in shape})
+        kern = [(-99, -99), (99, -99), (99, 99), (-99, 99)]
+        for point in self.points:
+            # The formula is the same with the load and the point exchanged.
+            kern = clip(kern, self.pressure_under(point))
+        first = kern.index(min(kern))
+        self.kern = kern[first:] + kern[:first]
+
+    def pressure_under(self, load):
+        cx, cy = self.center
+        ex, ey = load[0] - cx, load[1] - cy
+        stiffness = (self.ixx * self.iyy - self.ixy * self.ixy) / self.area
+        along_x = (ex * self.ixx - ey * self.ixy) / stiffness
+        along_y = (ey * self.iyy - ex * self.ixy) / stiffness
+        return lambda point: 1 + along_x * (point[0] - cx) + along_y * (point[1] - cy)
+
+    @cache
+    def check(self, load):
+        """Returns the least pressure, and the corners that lift most."""
+        pressures = list(map(self.pressure_under(load), self.points))
+        least = min(pressures)
+        return least, [point for point, pressure in zip(self.points, pressures)
+                       if pressure == least < 0 and not is_mid_side(self.shapes, point)]
+
+
+def rounded(number):
+    if number.denominator == 1:
+        return str(number)
+    whole, thousandths = divmod(round(abs(number) * 1000), 1000)
+    return f"{'-' if number < 0 else ''}{whole}.{thousandths:03}"
+
+
+def shown(value, show):
+    return f"({show(value[0])}, {show(value[1])})" if isinstance(value, tuple) else show(value)
+
+
+def report(cases, loads, rounded_only):
+    """Returns all that the program should print, and its exit code."""
+    lines, failures = [], 0
+
+    def add_rows(label, values):
+        for value in values:
+            exact, near = shown(value, str), shown(value, rounded)
+            both = near if rounded_only or exact == near else f"{exact} ~ {near}"
+            lines.append(f"  {label:16}  {both}")
+            label = ""
+
+    for title, ground in cases.items():
+        lines.append(title)
+        if ground:
+            add_rows("area (mm^2)", [ground.area])
+            add_rows("center (mm)", [ground.center])
+            add_rows("Ixx (mm^4)", [ground.ixx])
+            add_rows("Iyy (mm^4)", [ground.iyy])
+            add_rows("Ixy (mm^4)", [ground.ixy])
+            add_rows("kern (mm)", ground.kern)
+        else:
+            lines.append("  no ground is left under the footing")
+
+        for name, load in loads.items():
+            least, lifting = ground.check(load) if ground else (None, [])
+            fails = not ground or least < 0
+            failures += fails
+            place = shown(load, rounded if rounded_only else str)
+            lines.append(f"  load {name} at {place} {'FAILS' if fails else 'passes'}")
+            add_rows("  least pressure", [least] if ground else [])
+            add_rows("  lifts most at", lifting)
+        lines.append("")
+
+    checks = len(cases) * len(loads)
+    lines.append(f"{checks} load check{'' if checks == 1 else 's'}, {failures} failed")
+    return "".join(line + "\n" for line in lines), min(failures, 1)
 
 
 def random_polygon(reach, scale):
@@ -128,49 +196,106 @@ def random_polygon(reach, scale):
             return polygon
 
 
+def random_loads(outline, grounds):
+    """Returns one load near the middle, and others at the kerns' edges, where it's closest."""
+    middle = [sum(axis) / len(outline) for axis in zip(*outline)]
+    positions = [tuple(value + Fraction(random.randint(-1, 1), 4) for value in middle)]
+    for ground in filter(None, grounds):
+        # Beyond a corner of the kern, a whole side of the hull lifts equally, so there's a tie.
+        corner, following = random.choice(edges(ground.kern))
+        on_side = tuple((a + b) / 2 for a, b in zip(corner, following))
+        hair = Fraction(1, 10 ** 30)
+        for target in corner, on_side:
+            stretch = random.choice([0, 1 - hair, 1, 1 + hair, 3])
+            positions.append(tuple(c + stretch * (t - c) for c, t in zip(ground.center, target)))
+
+    random.shuffle(positions)
+    names = random.sample(range(100), len(positions))
+    return {f"case-{name}": position for name, position in zip(names, positions)}
+
+
+def spell(number):
+    """Writes a number in any of the ways that the input allows."""
+    spare = random.randint(2, 9)
+    ways = [str(number), f"{number.numerator * spare}/{number.denominator * spare}"]
+    if 1000 % number.denominator == 0:
+        decimal = Decimal(number.numerator) / number.denominator
+        ways += [f"{decimal}", f"{decimal:+.{spare + 1}f}"]
+    return random.choice(ways)
+
+
 def describe(statements):
-    """Lists each shape from a random corner, in a random direction."""
+    """Lists each shape from a random corner, in a random direction, and sometimes closes it."""
     lines = []
     for start, points in statements:
         first = random.randrange(len(points))
         relisted = (points[first:] + points[:first])[::random.choice([1, -1])]
-        lines.append(start + "".join(f" {x},{y}" for x, y in relisted))
+        if len(points) > 1 and random.random() < 0.3:
+            relisted.append(relisted[0])
+        gaps = random.choices([" ", "\t", "\n", "  # 9,9\n"], [9, 1, 1, 1], k=len(relisted))
+        lines.append(start + "".join(f"{gap}{spell(x)},{spell(y)}"
+                                     for gap, (x, y) in zip(gaps, relisted)))
     return "\n".join(lines)
 
 
-def run(text):
-    return subprocess.run([os.environ["PROGRAM"], "-"], input=text, capture_output=True, text=True)
+def run(statements, *options):
+    return subprocess.run([os.environ["PROGRAM"], *options, "-"], input=describe(statements),
+                          capture_output=True, text=True)
+
+
+def expect_refusal(statements, reason):
+    result = run(statements)
+    assert (result.returncode, result.stdout) == (2, "") and reason in result.stderr, result
+
+
+def ground_left(outline, cuts):
+    pieces = list(trapezoids(outline, cuts))
+    return Ground(pieces) if pieces else None
 
 
 def check_footing():
     # On the coarse grid, corners and edges often coincide.
-    reach, scale = random.choice([(2, 1), (4, 1), (30, 7)])
+    reach, scale = random.choice([(2, 1), (4, 1), (30, 7), (30, 8)])
     outline = random_polygon(reach, scale)
     holes = [random_polygon(reach, 2 * scale) for _ in range(5)]
     strays = [hole for hole in holes if any(trapezoids(hole, [outline]))]
     for hole in strays:
         holes.remove(hole)
-        assert "reaches outside" in run(describe([("outline", outline), ("hole", hole)])).stderr
+        expect_refusal([("outline", outline), ("hole", hole)], "reaches outside")
 
-    washed = [random_polygon(reach, scale) for _ in range(random.randint(1, 3))]
-    middle = [sum(axis) / len(outline) for axis in zip(*outline)]
-    load = tuple(value + Fraction(random.randint(-1, 1), 4) for value in middle)
-    statements = [("outline", outline), ("load it", [load])]
-    statements += [("hole", hole) for hole in holes] + [("washout flood", part) for part in washed]
+    names = ["flood"] * random.randint(1, 3) + random.sample(["scour", "ice"], random.randint(0, 2))
+    random.shuffle(names)
+    washouts = [(name, random_polygon(reach, scale)) for name in names]
+    cases = {"Full support": ground_left(outline, holes)}
+    for name in dict.fromkeys(names):
+        portions = [portion for other, portion in washouts if other == name]
+        cases[f"Washout {name}"] = ground_left(outline, holes + portions)
 
-    result = run(describe(statements))
-    intact, flooded, summary = result.stdout.split("\n\n")
-    failures = check_case(intact, list(trapezoids(outline, holes)), load)
-    failures += check_case(flooded, list(trapezoids(outline, holes + washed)), load)
-    assert summary == f"2 load checks, {failures} failed\n"
-    assert result.returncode == min(failures, 1)
-    assert run(describe(statements)).stdout == result.stdout
+    loads = random_loads(outline, cases.values())
+    statements = [(f"washout {name}", portion) for name, portion in washouts]
+    for shape in [("outline", outline)] + [("hole", hole) for hole in holes]:
+        statements.insert(random.randint(0, len(statements)), shape)
+
+    safe_loads = {name: load for name, load in loads.items()
+                  if all(ground and ground.check(load)[0] >= 0 for ground in cases.values())}
+
+    # Each run lists the shapes anew, and the last has to exit with 0.
+    for chosen, options in (loads, []), (loads, ["--rounded"]), (safe_loads, []):
+        placed = [(f"load {name}", [position]) for name, position in chosen.items()]
+        result = run(statements + placed, *options)
+        text, exit_code = report(cases, chosen, rounded_only=bool(options))
+        assert result.stdout == text, f"expected:\n{text}\nprinted:\n{result.stdout}{result.stderr}"
+        assert (result.returncode, result.stderr) == (exit_code, "")
 
 
-for seed in range(300):
+def check_seed(seed):
     random.seed(seed)
     try:
         check_footing()
-    except Exception:
-        print(f"failed with seed {seed}")
-        raise
+    except Exception as error:
+        raise AssertionError(f"failed with seed {seed}") from error
+
+
+if __name__ == "__main__":
+    with ProcessPoolExecutor(3) as pool:
+        list(pool.map(check_seed, range(300)))
