@@ -2,6 +2,7 @@
 // no division. x runs to the right, and y up.
 import big { Integer }
 import ./fraction { Fraction, common_factor, exact_quotient }
+import ./vector { Vector, multiples_are_alike, signs_agree, volume }
 
 // The point (x / scale, y / scale), in millimeters. `Point.new` puts it in lowest terms, so `==`
 // compares positions.
@@ -12,9 +13,34 @@ pub type Point { pub readonly x: Integer, pub readonly y: Integer, pub readonly 
 // left.
 pub data Line { a: Integer, b: Integer, c: Integer }
 
+pub spec fn values(x: Integer, y: Integer, z: Integer) -> Vector {
+  Vector { x: x.value(), y: y.value(), z: z.value() }
+}
+
+pub spec fn Point.vector(self) -> Vector { values(@x, @y, @scale) }
+pub spec fn Line.vector(self) -> Vector { values(@a, @b, @c) }
+
+// Returns 1 if a path through the three points turns left, -1 if it turns right, and 0 if they're
+// in line.
+pub spec fn turn(a: Point, b: Point, c: Point) -> Int {
+  opaque
+
+  claim -1 <= result <= 1
+
+  volume(a.vector(), b.vector(), c.vector()).sign()
+}
+
 fn lowest_terms(a: Integer, b: Integer, c: Integer) -> (Integer, Integer, Integer) {
+  claim values(result.0, result.1, result.2).is_like(values(a, b, c))
+
   factor = common_factor(a, common_factor(b, c))
-  (exact_quotient(a, factor), exact_quotient(b, factor), exact_quotient(c, factor))
+  reduced = (exact_quotient(a, factor), exact_quotient(b, factor), exact_quotient(c, factor))
+  proof multiples_are_alike(
+    values(reduced.0, reduced.1, reduced.2),
+    values(a, b, c),
+    factor.value(),
+  )
+  reduced
 }
 
 pub fn Point.new(x: Integer, y: Integer, scale: Integer) -> Point {
@@ -83,6 +109,8 @@ pub fn Point.is_before(self, other: Point) -> Bool {
 pub fn Line.through(from: Point, to: Point) -> Line {
   require from != to
 
+  claim result.vector().is_like(from.vector().cross(to.vector()))
+
   (a, b, c) = lowest_terms(
     from.y.mul(to.scale).sub(to.y.mul(from.scale)),
     to.x.mul(from.scale).sub(from.x.mul(to.scale)),
@@ -93,14 +121,31 @@ pub fn Line.through(from: Point, to: Point) -> Line {
 
 // Returns a x + b y + c z.
 pub fn Line.weigh(self, x: Integer, y: Integer, z: Integer) -> Integer {
+  claim result.value() == @vector().dot(values(x, y, z))
+
   @a.mul(x).add(@b.mul(y)).add(@c.mul(z))
 }
 
 // Returns 1 if the point is on the line's left, -1 if it's on its right, and 0 if it's on the line.
-pub fn Line.side(self, point: Point) -> Int { @weigh(point.x, point.y, point.scale).sign() }
+pub fn Line.side(self, point: Point) -> Int {
+  claim result == @vector().dot(point.vector()).sign()
+
+  @weigh(point.x, point.y, point.scale).sign()
+}
+
+pub proof fn side_is_turn(line: Line, from: Point, to: Point, point: Point) {
+  require line.vector().is_like(from.vector().cross(to.vector()))
+  claim line.vector().dot(point.vector()).sign() == turn(from, to, point)
+
+  signs_agree(line.vector(), from.vector().cross(to.vector()), point.vector())
+  prove from.vector().cross(to.vector()).dot(point.vector())
+    == volume(from.vector(), to.vector(), point.vector())
+}
 
 // Returns the point where two lines meet. They mustn't be parallel.
 pub fn Line.intersection(self, other: Line) -> Point {
+  claim @vector().dot(result.vector()) == 0 and other.vector().dot(result.vector()) == 0
+
   Point(
     @b.mul(other.c).sub(@c.mul(other.b)),
     @c.mul(other.a).sub(@a.mul(other.c)),

@@ -3,6 +3,7 @@ import big { Integer }
 import ./fraction { Fraction }
 import ./geometry { Point }
 import ./section { Section }
+import ./vector { Vector, volume }
 
 part proofs/pressure
 

@@ -1,14 +1,8 @@
 // Why Cramer's rule balances the load.
 part of pressure
 
-spec data Vector { x: Int, y: Int, z: Int }
-
 spec fn values(column: Column) -> Vector {
   Vector { x: column.0.value(), y: column.1.value(), z: column.2.value() }
-}
-
-spec fn volume(u: Vector, v: Vector, w: Vector) -> Int {
-  u.x * (v.y * w.z - v.z * w.y) + u.y * (v.z * w.x - v.x * w.z) + u.z * (v.x * w.y - v.y * w.x)
 }
 
 proof fn cramer(u: Vector, v: Vector, w: Vector, t: Vector, k: Int, a: Int, b: Int, c: Int) {
