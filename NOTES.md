@@ -17,7 +17,7 @@
 7. Ground under a hole or a washout carries nothing, and is taken away only once where they overlap.
 
 ## Other rules
-- A shape that crosses or touches itself, or lists a corner twice, is refused. It may end by repeating its first corner.
+- A shape that crosses or touches itself, or lists a corner twice, is refused. It may end by repeating its first corner. If it has several flaws, the same one is named however it's listed.
 - Holes may overlap and touch the outline. A hole that reaches outside it is refused, and so are holes that leave nothing.
 - A washout that misses the footing is allowed, and changes nothing.
 - The footing stays one rigid body, even where its support is in several pieces.

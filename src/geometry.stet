@@ -97,6 +97,39 @@ pub proof fn points_are_ordered(a: Point, b: Point, c: Point) {
   claim if a.precedes(b) and b.precedes(c) { a.precedes(c) }
 }
 
+pub proof fn order_has_no_gaps(a: Point, b: Point, c: Point) {
+  claim if a.precedes(c) { a.precedes(b) or b.precedes(c) }
+}
+
+pub spec fn are_in_order(points: [Point]) -> Bool {
+  every j in 0..points.size {
+    every i in 0..j { not points[j].precedes(points[i]) }
+  }
+}
+
+pub fn in_order(take points: List<Point>) -> List<Point> {
+  claim is_permutation(result, old points)
+  claim are_in_order(result)
+
+  points.sort_with((a, b) => a.is_before(b))
+
+  // The sort's own claim only covers a comparison that's known to return, and multiplying big
+  // numbers isn't. So this quick pass confirms the order.
+  for at in 0..points.size {
+    invariant are_in_order(points[..at])
+
+    if at > 0 and points[at].is_before(points[at - 1]) {
+      panic("the sort left points out of order")
+    }
+
+    prove every i in 0..at { not points[at].precedes(points[i]) } by {
+      order_has_no_gaps(points[at], points[at - 1], points[i])
+    }
+  }
+
+  points
+}
+
 // Orders points by x, and then by y. Points on one line are then in their order along it.
 pub fn Point.is_before(self, other: Point) -> Bool {
   claim result == @precedes(other)

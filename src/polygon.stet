@@ -1,5 +1,5 @@
 // The shape of an outline, a hole or a washout.
-import ./geometry { Line, Point }
+import ./geometry { Line, Point, in_order }
 
 part proofs/polygon
 
@@ -14,7 +14,9 @@ pub type Flaw = too_few_corners | repeats(Point) | touches_itself(Point) | cross
 pub fn Polygon.of(corners: [Point]) -> Polygon {
   if corners.size < 3 { fail Flaw.too_few_corners }
   refuse_repeats(corners)
-  counterclockwise(from_leftmost(corners))
+  listed = counterclockwise(from_leftmost(corners))
+  refuse_self_contact(listed)
+  Polygon { corners: listed }
 }
 
 // The same corners make the same polygon, whichever is listed first.
@@ -46,11 +48,19 @@ pub fn edges_around(corners: [Point]) -> List<Edge> {
 
 pub fn Edge.line(self) -> Line { Line.through(@from, @to) }
 
+// Sorting finds the same repeat however the corners are listed.
 fn refuse_repeats(corners: [Point]) {
-  var seen = Set<Point>()
-  for corner in corners {
-    if seen.has(corner) { fail Flaw.repeats(corner) }
-    seen.add(corner)
+  claim succeeds == are_apart(corners)
+
+  sorted = in_order(corners)
+  proof permutation_all_pairs(sorted, corners, (a, b) => a.precedes(b) or b.precedes(a))
+  proof permutation_all_pairs(corners, sorted, (a, b) => a.precedes(b) or b.precedes(a))
+  for at in 1..sorted.size {
+    invariant every j in 0..at {
+      every i in 0..j { sorted[i].precedes(sorted[j]) }
+    }
+
+    if not sorted[at - 1].is_before(sorted[at]) { fail Flaw.repeats(sorted[at]) }
   }
 }
 
@@ -74,15 +84,14 @@ fn find_leftmost(corners: [Point]) -> Size {
   best
 }
 
-fn counterclockwise(take corners: List<Point>) -> Polygon {
-  refuse_self_contact(corners)
-
-  // A polygon always bulges at its leftmost corner, so the turn there shows which way it goes.
-  if Line.through(corners[0], corners[1]).side(corners[corners.size - 1]) < 0 {
-    corners[1..].reverse()
-  }
-
-  Polygon { corners }
+// Keeps the first corner, which has to be the leftmost. A polygon always bulges there, so that turn
+// shows which way it goes. If it doubles back instead, it will be refused, and a direction is only
+// chosen so that the same flaw is found either way round.
+fn counterclockwise(take corners: List<Point>) -> List<Point> {
+  last = corners[corners.size - 1]
+  side = Line.through(corners[0], corners[1]).side(last)
+  if side < 0 or (side == 0 and last.is_before(corners[1])) { corners[1..].reverse() }
+  corners
 }
 
 fn refuse_self_contact(corners: [Point]) {

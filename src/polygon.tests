@@ -24,18 +24,30 @@ test "corners are kept counterclockwise from the leftmost" {
   expect Polygon.of(points("4,4 4,0 0,0 0,2 0,4")).corners == points("0,0 4,0 4,4 0,4 0,2")
 }
 
-fn kept_corners(corners: [Point]) -> List<Point>? {
-  polygon = Polygon.of(corners) catch _ { return none }
-  polygon.corners
+type Outcome = kept(List<Point>) | refused(Flaw)
+
+fn outcome(corners: [Point]) -> Outcome {
+  polygon = Polygon.of(corners) catch found { return :refused(found) }
+  :kept(polygon.corners)
+}
+
+fn expect_same_from_every_listing(corners: [Point]) {
+  for first in 0..corners.size {
+    relisted = corners[first..] + corners[..first]
+    expect outcome(relisted) == outcome(corners)
+    expect outcome(relisted.reversed()) == outcome(corners)
+  }
 }
 
 type FewPegs = List<Peg> where 3 <= it.size <= 6
 
-test "a polygon is the same from any corner, either way round" (pegs: FewPegs) {
-  corners = pegs.map(peg => peg.point())
-  for first in 0..corners.size {
-    relisted = corners[first..] + corners[..first]
-    expect kept_corners(relisted) == kept_corners(corners)
-    expect kept_corners(relisted.reversed()) == kept_corners(corners)
-  }
+test "a polygon or its flaw is the same from any corner, either way round" (pegs: FewPegs) {
+  expect_same_from_every_listing(pegs.map(peg => peg.point()))
+}
+
+test "of several flaws, the same one is named from any corner, either way round" {
+  two_repeats = "0,0 1,0 0,0 5,5 1,0"
+  two_crossings = "0,0 9,0 9,2 8,-1 7,4 2,4 1,-1 0,4"
+  doubles_back = "0,0 4,0 3,3 6,3 5,-1 5,4 2,0"
+  expect_same_from_every_listing(points(each(two_repeats, two_crossings, doubles_back)))
 }
