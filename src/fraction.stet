@@ -1,6 +1,7 @@
 // Exact fractions of any size, as they're read, compared and printed.
 import big { Integer, Nat }
 import system
+import ./ratio { Ratio }
 
 // The places that `rounded` keeps.
 const decimal_places = 3
@@ -8,6 +9,10 @@ const decimal_places = 3
 // A fraction is only put in lowest terms when it's printed, since that's far slower than comparing
 // two. So use `compare`, and not `==`.
 pub data Fraction { numerator: Integer, denominator: Integer } where denominator.sign() > 0
+
+pub spec fn Fraction.ratio(self) -> Ratio {
+  Ratio { above: @numerator.value(), below: @denominator.value() }
+}
 
 pub spec fn Fraction.is_at_most(self, other: Fraction) -> Bool {
   @numerator.value() * other.denominator.value() <= other.numerator.value() * @denominator.value()

@@ -2,6 +2,7 @@
 // no division. x runs to the right, and y up.
 import big { Integer }
 import ./fraction { Fraction, common_factor, exact_quotient }
+import ./ratio { Ratio }
 import ./vector { Vector, multiples_are_alike, signs_agree, volume }
 
 // The point (x / scale, y / scale), in millimeters. `Point.new` puts it in lowest terms, so `==`
@@ -15,6 +16,13 @@ pub data Line { a: Integer, b: Integer, c: Integer }
 
 pub spec fn values(x: Integer, y: Integer, z: Integer) -> Vector {
   Vector { x: x.value(), y: y.value(), z: z.value() }
+}
+
+pub spec fn Point.ratios(self) -> (Ratio, Ratio) {
+  (
+    Ratio { above: @x.value(), below: @scale.value() },
+    Ratio { above: @y.value(), below: @scale.value() },
+  )
 }
 
 pub spec fn Point.vector(self) -> Vector { values(@x, @y, @scale) }
@@ -71,6 +79,8 @@ pub fn Point.parse(text: Str) -> Point? {
 }
 
 pub fn Point.coordinates(self) -> (Fraction, Fraction) {
+  claim (result.0.ratio(), result.1.ratio()) == @ratios()
+
   (Fraction { numerator: @x, denominator: @scale }, Fraction { numerator: @y, denominator: @scale })
 }
 

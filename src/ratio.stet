@@ -1,0 +1,58 @@
+// Schoolbook arithmetic on fractions, in which claims write their formulas. None of it runs.
+
+pub spec data Ratio { above: Int, below: Int }
+
+pub spec fn Ratio.equals(self, other: Ratio) -> Bool {
+  @below != 0 and other.below != 0 and @above * other.below == other.above * @below
+}
+
+pub spec fn Ratio.plus(self, other: Ratio) -> Ratio {
+  Ratio { above: @above * other.below + other.above * @below, below: @below * other.below }
+}
+
+pub spec fn Ratio.minus(self, other: Ratio) -> Ratio {
+  Ratio { above: @above * other.below - other.above * @below, below: @below * other.below }
+}
+
+pub spec fn Ratio.times(self, other: Ratio) -> Ratio {
+  Ratio { above: @above * other.above, below: @below * other.below }
+}
+
+pub spec fn Ratio.over(self, other: Ratio) -> Ratio {
+  Ratio { above: @above * other.below, below: @below * other.above }
+}
+
+pub spec fn whole(number: Int) -> Ratio { Ratio { above: number, below: 1 } }
+
+pub proof fn equals_carries_over(a: Ratio, b: Ratio, c: Ratio) {
+  require a.equals(b), b.equals(c)
+  claim a.equals(c)
+
+  prove (a.above * c.below - c.above * a.below) * b.below == 0
+}
+
+pub proof fn equals_add_up(a: Ratio, b: Ratio, same_a: Ratio, same_b: Ratio) {
+  require a.equals(same_a), b.equals(same_b)
+  claim a.plus(b).equals(same_a.plus(same_b))
+}
+
+pub proof fn equals_multiply(a: Ratio, b: Ratio, same_a: Ratio, same_b: Ratio) {
+  require a.equals(same_a), b.equals(same_b)
+  claim a.times(b).equals(same_a.times(same_b))
+}
+
+// The ratio is this many parts of the given size.
+pub spec fn Ratio.counts(self, parts: Int, size: Int) -> Bool {
+  @equals(Ratio { above: parts, below: size })
+}
+
+pub proof fn parts_add(a: Ratio, b: Ratio, a_parts: Int, b_parts: Int, size: Int) {
+  require a.counts(a_parts, size), b.counts(b_parts, size)
+  claim a.plus(b).counts(a_parts + b_parts, size)
+  claim a.minus(b).counts(a_parts - b_parts, size)
+}
+
+pub proof fn parts_multiply(a: Ratio, b: Ratio, a_parts: Int, b_parts: Int, size: Int) {
+  require a.counts(a_parts, size), b.counts(b_parts, size)
+  claim a.times(b).counts(a_parts * b_parts, size * size)
+}
