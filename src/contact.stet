@@ -1,15 +1,21 @@
 // Where a footing touches the ground, and whether a load lifts any of it.
 import ./fraction { Fraction }
-import ./geometry { Point }
+import ./geometry { Point, are_in_order }
 import ./pressure { Pressure }
 import ./region { Region }
 import ./section { Section }
 
 pub type Contact { pub readonly section: Section, pub readonly corners: List<Point> }
   where corners.size > 0
+  claim are_in_order(@corners)
 
 // Returns none if nothing touches the ground.
 pub fn Contact.of(region: Region) -> Contact? {
+  claim (result is none) == region.edges.is_empty()
+  claim if result is some(contact) {
+    contact.section.integrates(region.edges) and region.has_corners(contact.corners)
+  }
+
   if region.is_empty() { return none }
   Contact { section: Section.of(region), corners: region.corners() }
 }

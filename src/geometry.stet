@@ -117,27 +117,28 @@ pub spec fn are_in_order(points: [Point]) -> Bool {
   }
 }
 
-pub fn in_order(take points: List<Point>) -> List<Point> {
-  claim is_permutation(result, old points)
+pub fn in_order(points: [Point]) -> List<Point> {
+  claim is_permutation(result, points)
   claim are_in_order(result)
 
-  points.sort_with((a, b) => a.is_before(b))
+  var sorted = copy points
+  sorted.sort_with((a, b) => a.is_before(b))
 
   // The sort's own claim only covers a comparison that's known to return, and multiplying big
   // numbers isn't. So this quick pass confirms the order.
-  for at in 0..points.size {
-    invariant are_in_order(points[..at])
+  for at in 0..sorted.size {
+    invariant are_in_order(sorted[..at])
 
-    if at > 0 and points[at].is_before(points[at - 1]) {
+    if at > 0 and sorted[at].is_before(sorted[at - 1]) {
       panic("the sort left points out of order")
     }
 
-    prove every i in 0..at { not points[at].precedes(points[i]) } by {
-      order_has_no_gaps(points[at], points[at - 1], points[i])
+    prove every i in 0..at { not sorted[at].precedes(sorted[i]) } by {
+      order_has_no_gaps(sorted[at], sorted[at - 1], sorted[i])
     }
   }
 
-  points
+  sorted
 }
 
 // Orders points by x, and then by y. Points on one line are then in their order along it.

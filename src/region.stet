@@ -4,11 +4,15 @@
 // lines, and keep the stretches that have the region just to their left and not just to their
 // right. Shared edges, touching corners and cuts that split the region then need no special
 // handling.
-import ./geometry { Line, Point }
+import ./geometry { Line, Point, are_in_order, in_order }
 import ./polygon { Edge, Polygon }
 
 // Each edge has the region on its left. There may be holes, and any number of pieces.
 pub type Region { pub readonly edges: List<Edge> }
+  // The boundary has no loose end.
+  claim every edge in @edges {
+    any next in @edges { next.from == edge.to }
+  }
 
 // Returns all that's inside a kept polygon, and outside every removed one.
 pub fn Region.difference(kept: [Polygon], removed: [Polygon]) -> Region {
@@ -18,15 +22,49 @@ pub fn Region.difference(kept: [Polygon], removed: [Polygon]) -> Region {
     lines.extend(polygon.edges().map(edge => Line.through(edge.to, edge.from)))
   }
 
-  Region { edges: lines.keys().flat_map(line => edges_along(line, kept, removed)) }
+  edges = lines.keys().flat_map(line => edges_along(line, kept, removed))
+
+  // Finding the edges isn't proved, and a missing one would give wrong integrals with no warning.
+  if not join_up(edges) { panic("a region's edges join up") }
+  Region { edges }
+}
+
+// Returns true if as many edges leave each point as arrive there.
+fn join_up(edges: [Edge]) -> Bool {
+  claim if result {
+    every edge in edges {
+      any next in edges { next.from == edge.to }
+    }
+  }
+
+  starts = edges.map(edge => edge.from)
+  ends = edges.map(edge => edge.to)
+  if in_order(starts) != in_order(ends) { return false }
+
+  prove is_permutation(starts, ends)
+  prove every i in 0..edges.size { starts.has(ends[i]) }
+  true
+}
+
+// The corners are the ends of the edges: all of them, and nothing else.
+pub spec fn Region.has_corners(self, corners: [Point]) -> Bool {
+  (every edge in @edges { corners.has(edge.from) and corners.has(edge.to) })
+    and every corner in corners {
+      any edge in @edges { edge.from == corner }
+    }
 }
 
 pub fn Region.is_empty(self) -> Bool { @edges.is_empty() }
 
 // Returns each corner once, in the order of `Point.is_before`.
 pub fn Region.corners(self) -> List<Point> {
-  var corners = @edges.map(edge => edge.from)
-  corners.sort_with((a, b) => a.is_before(b))
+  claim @has_corners(result)
+  claim are_in_order(result)
+
+  starts = @edges.map(edge => edge.from)
+  var corners = in_order(starts)
+  prove every i in 0..starts.size { corners.has(starts[i]) }
+  prove every corner in corners { starts.has(corner) }
   corners.dedup()
   corners
 }

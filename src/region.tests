@@ -44,3 +44,13 @@ test "a region's edges join up" (site: Site) {
     expect edges.count(other => other.from == edge.to) == edges.count(other => other.to == edge.to)
   }
 }
+
+test "the check that edges join up notices one that's missing, doubled or backward" {
+  edges = cut(square, ["1,1 2,1 1,2"]).edges
+  at = each(0..7)
+  others = edges[..at] + edges[at + 1..]
+  expect join_up(others + [edges[at]])
+  expect not join_up(others)
+  expect not join_up(edges + [edges[at]])
+  expect not join_up(others + [Edge { from: edges[at].to, to: edges[at].from }])
+}
