@@ -1,13 +1,17 @@
 // Where a footing touches the ground, and whether a load lifts any of it.
 import ./fraction { Fraction }
-import ./geometry { Point, are_in_order }
-import ./pressure { Pressure }
+import ./geometry { Point, are_in_order, turn }
+import ./pressure {
+  Pressure, can_bear_loads, center_presses_evenly, is_solid, plane_under, presses,
+}
 import ./region { Region }
 import ./section { Section }
+import ./vector { heights_blend }
 
 pub type Contact { pub readonly section: Section, pub readonly corners: List<Point> }
   where corners.size > 0
   claim are_in_order(@corners)
+  claim is_solid(@section)
 
 // Returns none if nothing touches the ground.
 pub fn Contact.of(region: Region) -> Contact? {
@@ -17,7 +21,45 @@ pub fn Contact.of(region: Region) -> Contact? {
   }
 
   if region.is_empty() { return none }
-  Contact { section: Section.of(region), corners: region.corners() }
+  section = Section.of(region)
+  if not can_bear_loads(section) { panic("a region has a positive area and determinant") }
+  Contact { section, corners: region.corners() }
+}
+
+// No corner has negative pressure under this load.
+pub spec fn Contact.carries(self, load: Point) -> Bool {
+  every corner in @corners { presses(@section, load, corner) }
+}
+
+// A load that passes lifts nothing between the corners either: no point in any triangle of them.
+pub proof fn nothing_lifts_between_corners(
+  contact: Contact,
+  load: Point,
+  a: Point,
+  b: Point,
+  c: Point,
+  point: Point,
+) {
+  require contact.corners.has(a), contact.corners.has(b), contact.corners.has(c), turn(a, b, c) > 0
+  require turn(a, b, point) >= 0, turn(b, c, point) >= 0, turn(c, a, point) >= 0
+
+  claim if contact.carries(load) { presses(contact.section, load, point) }
+
+  heights_blend(
+    plane_under(contact.section, load.vector()),
+    a.vector(),
+    b.vector(),
+    c.vector(),
+    point.vector(),
+  )
+}
+
+// A load at the center always passes.
+pub proof fn centered_load_is_carried(contact: Contact) {
+  spec section = contact.section
+  claim if section.center() returns center { contact.carries(center) }
+
+  if section.center() returns center { center_presses_evenly(section, center) }
 }
 
 // `lifting_most` is empty if the load passes, and has several corners only if they tie.
@@ -30,6 +72,7 @@ pub fn Contact.check(self, load: Point) -> Verdict {
 
   // A load passes exactly when no corner has negative pressure.
   claim result.passes() == every corner in @corners { not pressure.at(corner).is_negative() }
+  claim result.passes() == @carries(load)
 
   // The pressure that's reported is some corner's, and no corner has less.
   claim any corner in @corners { pressure.at(corner) == result.least_pressure }

@@ -24,27 +24,87 @@ pub spec fn Pressure.balances(self, section: Section, load: Point) -> Bool {
     and @weighted(section.xy, section.yy, section.y) * load.scale.value() == force * load.y.value()
 }
 
-// Solves the three equations of balance by Cramer's rule. Their determinant is positive for any
-// region that has an area.
-pub fn Pressure.under(section: Section, load: Point) -> Pressure {
-  claim result.balances(section, load)
+// The determinant of the three equations of balance.
+pub spec fn stiffness(section: Section) -> Int {
+  volume(
+    values((section.xx, section.xy, section.x)),
+    values((section.xy, section.yy, section.y)),
+    values((section.x, section.y, section.one)),
+  )
+}
 
-  by_a = (section.xx, section.xy, section.x)
-  by_b = (section.xy, section.yy, section.y)
-  by_c = (section.x, section.y, section.one)
+// This is true of any real piece of ground, and means that every load has one plane of pressure.
+pub spec fn is_solid(section: Section) -> Bool {
+  section.one.value() > 0 and stiffness(section) > 0
+}
+
+pub fn can_bear_loads(section: Section) -> Bool {
+  claim result == is_solid(section)
+
+  (by_a, by_b, by_c) = columns(section)
+  section.one.sign() > 0 and determinant(by_a, by_b, by_c).sign() > 0
+}
+
+// The plane of pressure, apart from a positive factor.
+pub spec fn plane_under(section: Section, load: Vector) -> Vector {
+  by_a = values((section.xx, section.xy, section.x))
+  by_b = values((section.xy, section.yy, section.y))
+  by_c = values((section.x, section.y, section.one))
+  Vector { x: volume(load, by_b, by_c), y: volume(by_a, load, by_c), z: volume(by_a, by_b, load) }
+}
+
+// The pressure at the point isn't negative. `Pressure.under` ties this to the plane that balances.
+pub spec fn presses(section: Section, load: Point, point: Point) -> Bool {
+  plane_under(section, load.vector()).dot(point.vector()) >= 0
+}
+
+// Solves the three equations of balance by Cramer's rule.
+pub fn Pressure.under(section: Section, load: Point) -> Pressure {
+  proved require is_solid(section)
+
+  claim result.balances(section, load)
+  claim every point: Point {
+    (result.weighted(point.x, point.y, point.scale) >= 0) == presses(section, load, point)
+  }
+
+  (by_a, by_b, by_c) = columns(section)
   target = (load.x, load.y, load.scale)
+  denominator = determinant(by_a, by_b, by_c).mul(load.scale)
+
+  // So the `where` on Pressure can't fail.
+  prove denominator.value() > 0
   pressure = Pressure {
     a: determinant(target, by_b, by_c).mul(section.one),
     b: determinant(by_a, target, by_c).mul(section.one),
     c: determinant(by_a, by_b, target).mul(section.one),
-    denominator: determinant(by_a, by_b, by_c).mul(load.scale),
+    denominator,
   }
 
   proof solution_balances(pressure, section, load)
+  spec plane = plane_under(section, load.vector())
+  prove every point: Point {
+    (pressure.weighted(point.x, point.y, point.scale) >= 0) == presses(section, load, point)
+  } by {
+    scaling_keeps_sign(
+      plane,
+      values((pressure.a, pressure.b, pressure.c)),
+      section.one.value(),
+      point.vector(),
+    )
+  }
+
   pressure
 }
 
 type Column = (Integer, Integer, Integer)
+
+fn columns(section: Section) -> (Column, Column, Column) {
+  (
+    (section.xx, section.xy, section.x),
+    (section.xy, section.yy, section.y),
+    (section.x, section.y, section.one),
+  )
+}
 
 fn determinant(u: Column, v: Column, w: Column) -> Integer {
   claim result.value() == volume(values(u), values(v), values(w))
@@ -62,4 +122,20 @@ pub fn Pressure.at(self, point: Point) -> Fraction {
     numerator: @a.mul(point.x).add(@b.mul(point.y)).add(@c.mul(point.scale)),
     denominator: @denominator.mul(point.scale),
   }
+}
+
+pub proof fn center_presses_evenly(section: Section, center: Point) {
+  require is_solid(section)
+  require center.x.value() * section.one.value() == section.x.value() * center.scale.value()
+  require center.y.value() * section.one.value() == section.y.value() * center.scale.value()
+
+  spec plane = plane_under(section, center.vector())
+  claim plane.x == 0 and plane.y == 0 and plane.z > 0
+
+  centered_solution(
+    values((section.xx, section.xy, section.x)),
+    values((section.xy, section.yy, section.y)),
+    values((section.x, section.y, section.one)),
+    center.vector(),
+  )
 }

@@ -22,3 +22,11 @@ test "a centered load presses evenly" (site: Site) {
   pressure = Pressure.under(section, section.center())
   for corner in region.corners() { expect pressure.at(corner).exact() == "1" }
 }
+
+test "integrals that no real ground has are caught" {
+  real = Section.of(cut("0,0 6,0 6,4 0,4", []))
+  expect can_bear_loads(real)
+  no_area = Section { ..real, one: Integer.from_int(0) }
+  no_determinant = Section { ..real, xx: real.xy, yy: real.xy, x: real.y }
+  expect not can_bear_loads(each(no_area, no_determinant))
+}

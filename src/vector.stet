@@ -39,3 +39,11 @@ pub proof fn signs_agree(one: Vector, other: Vector, probe: Vector) {
   require one.is_like(other)
   claim one.dot(probe).sign() == other.dot(probe).sign()
 }
+
+// Cramer's rule writes a point in terms of three others, and so a plane's height there too.
+pub proof fn heights_blend(plane: Vector, a: Vector, b: Vector, c: Vector, point: Vector) {
+  claim volume(a, b, c) * plane.dot(point)
+    == volume(b, c, point) * plane.dot(a)
+      + volume(c, a, point) * plane.dot(b)
+      + volume(a, b, point) * plane.dot(c)
+}

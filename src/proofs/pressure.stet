@@ -28,3 +28,22 @@ proof fn solution_balances(pressure: Pressure, section: Section, load: Point) {
 
   cramer(u, v, w, t, w.z, pressure.a.value(), pressure.b.value(), pressure.c.value())
 }
+
+proof fn scaling_keeps_sign(plane: Vector, scaled: Vector, factor: Int, point: Vector) {
+  require factor > 0
+  require scaled == Vector { x: plane.x * factor, y: plane.y * factor, z: plane.z * factor }
+
+  claim (scaled.dot(point) >= 0) == (plane.dot(point) >= 0)
+
+  prove scaled.dot(point) == plane.dot(point) * factor
+}
+
+proof fn centered_solution(u: Vector, v: Vector, w: Vector, t: Vector) {
+  require t.x * w.z == w.x * t.z, t.y * w.z == w.y * t.z, t.z > 0, w.z > 0, volume(u, v, w) > 0
+
+  claim volume(t, v, w) == 0 and volume(u, t, w) == 0 and volume(u, v, t) > 0
+
+  prove volume(t, v, w) * w.z == 0
+  prove volume(u, t, w) * w.z == 0
+  prove volume(u, v, t) * w.z == volume(u, v, w) * t.z
+}
