@@ -57,8 +57,15 @@ pub fn Point.new(x: Integer, y: Integer, scale: Integer) -> Point {
   // Reducing the numbers doesn't move the point.
   claim result.x.value() * scale.value() == x.value() * result.scale.value()
   claim result.y.value() * scale.value() == y.value() * result.scale.value()
+  claim if scale.value() > 0 { result.vector().is_like(values(x, y, scale)) }
 
   (new_x, new_y, new_scale) = lowest_terms(x, y, scale)
+  proof signs_agree(values(new_x, new_y, new_scale), values(x, y, scale), Vector {
+    x: 0,
+    y: 0,
+    z: 1,
+  })
+
   if new_scale.negative {
     return Point { x: new_x.neg(), y: new_y.neg(), scale: new_scale.neg() }
   }

@@ -1,6 +1,7 @@
 // The region where a load keeps the whole base pressed down.
 import ./contact { Contact }
 import ./geometry { Line, Point }
+import ./hull { convex_hull }
 import ./polygon { edges_around, from_leftmost }
 import ./section { Section }
 
@@ -19,22 +20,4 @@ fn load_that_unloads(line: Line, section: Section) -> Point {
     line.weigh(section.xy, section.yy, section.y),
     line.weigh(section.x, section.y, section.one),
   )
-}
-
-// Andrew's monotone chain. The points have to be distinct, and sorted by `Point.is_before`.
-fn convex_hull(points: [Point]) -> List<Point> { half_hull(points) + half_hull(points.reversed()) }
-
-// Goes counterclockwise from the first point, and stops just short of the last.
-fn half_hull(points: [Point]) -> List<Point> {
-  var chain = List<Point>()
-  for point in points {
-    while chain is [.., before, last] and Line.through(before, last).side(point) <= 0 {
-      _ = chain.pop()
-    }
-
-    chain.push(point)
-  }
-
-  _ = chain.pop()
-  chain
 }
