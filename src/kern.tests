@@ -40,3 +40,12 @@ test "a load passes exactly when it's in the kern" (site: Site) {
     }
   }
 }
+
+test "each corner of the kern is a real one, and they go once around" (site: Site) {
+  contact = Contact.of(site.region()) else return
+  kern = corners(contact)
+  expect kern.size >= 3 and Set.of(kern).size == kern.size
+  for side in edges_around(kern) {
+    expect kern.count(corner => side.line().side(corner) > 0) == kern.size - 2
+  }
+}
