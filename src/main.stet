@@ -3,6 +3,7 @@ import io
 import system
 import ./input
 import ./report { Report }
+import ./rows { Style }
 
 const a_load_failed = 1
 const bad_input = 2
@@ -33,13 +34,27 @@ fn read_lines(file: cli.FileOrDash) -> List<List<u8>> {
 }
 
 fn main() -> u8 {
+  // Input that's unreadable or wrong exits with 2, and prints no report.
+  claim not (read_lines failed or input.parse failed)
+    or (result == 2 and io.with_stdout never called)
+
+  // Otherwise it prints just that design's report, and exits with 1 if any load failed or 0 if none
+  // did, unless the output was lost.
+  claim before Report.of(design, _) { input.parse returned design }
+  claim not read_lines returned _
+    or input.parse failed
+    or (result == 3 and io.with_stdout failed)
+    or any Report.of(_, _) returned report {
+      result == Int(report.failures > 0) and io.printed() == report.text.bytes
+    }
+
   options = cli.read<Options>("footing") catch e { return cli.report(e) }
   lines = read_lines(options.file) catch e { return io.report(bad_input, "footing: {e}") }
   design = input.parse(lines) catch mistake {
     return io.report(bad_input, "footing: {system.unquoted_line(mistake.message)}")
   }
 
-  results = Report.of(design, options.rounded)
+  results = Report.of(design, Style { rounded_only: options.rounded })
   io.with_stdout(add => add(results.text)) catch e {
     return io.report(output_lost, "footing: the report is incomplete: {e}")
   }

@@ -59,6 +59,18 @@ test "it exits with 0 if no load fails" with scenarios {
   })
 }
 
+test "one failure anywhere is enough to exit with 1" with scenarios {
+  harmless = "washout far 9,9 10,9 9,10\n"
+  harmful = "washout west 0,0 2,0 2,4 0,4\n"
+  loads = each("load a 3,2\nload b 3.5,2\n", "load b 3.5,2\nload a 3,2\n")
+  washouts = each(harmless + harmful, harmful + harmless)
+  with_tool(() => {
+    run = run_command("-", input: rectangle + loads + washouts)
+    expect run.exit_code == 1 and run.stdout.ends_with("\n6 load checks, 1 failed\n")
+    expect run.stdout.count("FAILS") == 1 and run.stdout.count("passes") == 5
+  })
+}
+
 test "the report is the same from another corner, and with Windows line endings" with scenarios {
   with_tool(() => {
     relisted = "outline 6,4 6,0 0,0 0,4\r\nload dead 3,2\r\n"

@@ -1,74 +1,156 @@
 // Checks every load on full support and after each washout, and words the results.
-import ./contact { Contact, Verdict }
-import ./fraction { Fraction }
+import ./contact { Contact }
 import ./geometry { Point }
 import ./input { Design }
 import ./kern
+import ./polygon { Polygon }
+import ./rows { Style }
 
-const label_width = 16
+// The whole report or a part of it, with the number of load checks that failed there.
+pub type Report { pub readonly text: Text, pub readonly failures: Int }
 
-pub type Report { rounded_only: Bool, pub readonly text: Text = "", pub readonly failures: Int = 0 }
+type Load = MapEntry<Text, Point>
+type Washout = MapEntry<Text, List<Polygon>>
 
-pub fn Report.of(design: Design, rounded_only: Bool) -> Report {
-  var report = Report { rounded_only }
-  report.add_case("Full support", design.footing.contact([]), design.loads)
-  for name, portions in design.washouts {
-    report.add_case("Washout {name}", design.footing.contact(portions), design.loads)
+// No load passes where no ground is left.
+spec fn passes(ground: Contact?, load: Point) -> Bool {
+  ground is some(contact) and contact.carries(load)
+}
+
+spec fn failures_on(ground: Contact?, loads: [Load]) -> Int {
+  loads.count(load => not passes(ground, load.value))
+}
+
+spec fn failures_after(washouts: [Washout], design: Design) -> Int {
+  washouts.sum(
+    washout => failures_on(design.footing.contact(washout.value), design.loads.entry_list())
+  )
+}
+
+pub fn Report.of(design: Design, style: Style) -> Report {
+  spec washouts = design.washouts.entry_list()
+  spec intact = design.footing.contact([])
+  spec checks = design.loads.size * (1 + washouts.size)
+
+  // Every load is checked on full support and after every washout, and each failure counts once.
+  claim result.failures
+    == failures_on(intact, design.loads.entry_list()) + failures_after(washouts, design)
+
+  // There's a block for each of those in order, and then the counts.
+  claim result.text
+    == check_case("Full support", intact, design.loads, style).text
+      + washouts.flat_map(
+        washout => check_washout(design, washout.key, washout.value, style).text.bytes
+      )
+      + decimal_with_commas(checks)
+      + (if checks == 1 { " load check, " } else { " load checks, " })
+      + decimal_with_commas(result.failures)
+      + " failed\n"
+
+  var report = check_case("Full support", design.footing.contact([]), design.loads, style)
+  spec first = report
+  for at in 0..design.washouts.size {
+    invariant every washout in washouts[..at] {
+      check_washout(design, washout.key, washout.value, style) returns _
+    }
+
+    invariant every washout in washouts[..at] { design.footing.contact(washout.value) returns _ }
+    invariant report.failures == first.failures + failures_after(washouts[..at], design)
+    invariant report.text
+      == first.text + washouts[..at].flat_map(
+        washout => check_washout(design, washout.key, washout.value, style).text.bytes
+      )
+
+    report.add(
+      check_washout(design, design.washouts.key_at(at), design.washouts.value_at(at), style)
+    )
   }
 
-  checks = design.loads.size * (1 + design.washouts.size)
-  failed = report.failures.with_commas()
-  report.text += "{checks.with_noun("load check", "load checks")}, {failed} failed\n"
+  count = (design.loads.size * (1 + design.washouts.size)).with_noun("load check", "load checks")
+  report.text += "{count}, {report.failures.with_commas()} failed\n"
   report
 }
 
-fn Report.add_case(edit self, title: Str, ground: Contact?, loads: Map<Text, Point>) {
-  @text += "{title}\n"
-  if ground is some(contact) {
-    @add_properties(contact)
-    for name, position in loads { @add_verdict(name, position, contact.check(position)) }
-  } else {
-    @text += "  no ground is left under the footing\n"
-    for name, position in loads { @add_load(name, position, passes: false) }
-  }
-
-  @text += "\n"
+fn Report.add(edit self, part: Report) {
+  @text += part.text
+  @failures += part.failures
 }
 
-fn Report.add_properties(edit self, contact: Contact) {
+fn check_washout(design: Design, name: Str, portions: [Polygon], style: Style) -> Report {
+  spec ground = design.footing.contact(portions)
+  claim design.footing.contact(portions) returns _
+  claim result.failures == failures_on(ground, design.loads.entry_list())
+  claim result == check_case("Washout {name}", ground, design.loads, style)
+
+  check_case("Washout {name}", design.footing.contact(portions), design.loads, style)
+}
+
+fn check_case(title: Str, ground: Contact?, loads: Map<Text, Point>, style: Style) -> Report {
+  spec entries = loads.entry_list()
+  claim result.failures == failures_on(ground, entries)
+  claim result.text
+    == title
+      + "\n"
+      + describe_ground(ground, style)
+      + entries.flat_map(load => check_load(ground, load.key, load.value, style).text.bytes)
+      + "\n"
+
+  var report = Report { text: "{title}\n{describe_ground(ground, style)}", failures: 0 }
+  spec above = report.text
+  for at in 0..loads.size {
+    invariant every load in entries[..at] {
+      check_load(ground, load.key, load.value, style) returns _
+    }
+
+    invariant report.failures == failures_on(ground, entries[..at])
+    invariant report.text
+      == above
+        + entries[..at].flat_map(load => check_load(ground, load.key, load.value, style).text.bytes)
+
+    report.add(check_load(ground, loads.key_at(at), loads.value_at(at), style))
+  }
+
+  report.text += "\n"
+  report
+}
+
+fn describe_ground(ground: Contact?, style: Style) -> Text {
+  // It ends with the kern of the same ground that the loads are checked on.
+  claim if ground is some(contact) {
+    result.ends_with(style.point_rows("kern (mm)", kern.corners(contact)))
+  }
+
+  contact = ground else return "  no ground is left under the footing\n"
   section = contact.section
-  @add_number("area (mm^2)", section.area())
-  @add_points("center (mm)", [section.center()])
-  @add_number("Ixx (mm^4)", section.ixx())
-  @add_number("Iyy (mm^4)", section.iyy())
-  @add_number("Ixy (mm^4)", section.ixy())
-  @add_points("kern (mm)", kern.corners(contact))
+  var text = style.number_row("area (mm^2)", section.area())
+  text += style.point_rows("center (mm)", [section.center()])
+  text += style.number_row("Ixx (mm^4)", section.ixx())
+  text += style.number_row("Iyy (mm^4)", section.iyy())
+  text += style.number_row("Ixy (mm^4)", section.ixy())
+  text += style.point_rows("kern (mm)", kern.corners(contact))
+  text
 }
 
-fn Report.add_verdict(edit self, name: Str, position: Point, verdict: Verdict) {
-  @add_load(name, position, verdict.passes())
-  @add_number("  least pressure", verdict.least_pressure)
-  @add_points("  lifts most at", verdict.lifting_most)
-}
+fn check_load(ground: Contact?, name: Str, position: Point, style: Style) -> Report {
+  spec word = if passes(ground, position) { "passes" } else { "FAILS" }
+  claim result.failures == Int(not passes(ground, position))
+  claim result.text.starts_with(
+    "  load " + name.bytes + " at " + style.place(position) + " " + word + "\n"
+  )
 
-fn Report.add_load(edit self, name: Str, position: Point, passes: Bool) {
-  outcome = if passes { "passes" } else { "FAILS" }
-  place = if @rounded_only { position.rounded() } else { position.exact() }
-  @text += "  load {name} at {place} {outcome}\n"
-  if not passes { @failures += 1 }
-}
-
-fn Report.add_number(edit self, label: Str, number: Fraction) {
-  @add_row(label, number.exact(), number.rounded())
-}
-
-fn Report.add_points(edit self, label: Str, points: [Point]) {
-  for at, point in points {
-    @add_row(if at == 0 { label } else { "" }, point.exact(), point.rounded())
+  // It ends with the corners that the verdict names.
+  claim if ground is some(contact) {
+    result.text.ends_with(style.point_rows("  lifts most at", contact.check(position).lifting_most))
   }
-}
 
-fn Report.add_row(edit self, label: Str, exact: Str, rounded: Str) {
-  value = if @rounded_only or rounded == exact { "{rounded}" } else { "{exact} ~ {rounded}" }
-  @text += "  {label.pad_end(label_width)}  {value}\n"
+  verdict = ground.map(contact => contact.check(position))
+  has_passed = verdict is some(found) and found.passes()
+  outcome = if has_passed { "passes" } else { "FAILS" }
+  var text = "  load {name} at {style.place(position)} {outcome}\n"
+  if verdict is some(found) {
+    text += style.number_row("  least pressure", found.least_pressure)
+    text += style.point_rows("  lifts most at", found.lifting_most)
+  }
+
+  Report { text, failures: Int(not has_passed) }
 }
