@@ -88,10 +88,26 @@ pub fn Fraction.parse(text: Str) -> Fraction? {
 
 // Returns the fraction in lowest terms, such as 4000/3, or a whole number by itself.
 pub fn Fraction.exact(self) -> Text {
+  claim any printed: Fraction {
+    printed.ratio().equals(@ratio()) and result == printed.spelled()
+  }
+
   factor = common_factor(@numerator, @denominator)
-  numerator = exact_quotient(@numerator, factor)
-  if factor == @denominator { return "{numerator}" }
-  "{numerator}/{exact_quotient(@denominator, factor)}"
+  reduced = Fraction {
+    numerator: exact_quotient(@numerator, factor),
+    denominator: exact_quotient(@denominator, factor),
+  }
+
+  above = reduced.numerator.decimal()
+  is_whole = reduced.denominator.compare(Integer.from_int(1)) == 0
+  text = if is_whole { above } else { "{above}/{reduced.denominator.decimal()}" }
+  prove reduced.ratio().equals(@ratio()) and text == reduced.spelled()
+  text
+}
+
+spec fn Fraction.spelled(self) -> [u8] {
+  above = signed_decimal(@numerator.value())
+  if @denominator.value() == 1 { above } else { above + "/" + signed_decimal(@denominator.value()) }
 }
 
 // Returns the nearest decimal, such as 1333.333, or a whole number by itself. A negative number

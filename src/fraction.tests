@@ -26,6 +26,13 @@ expect number("6/3").rounded() == "2"
 expect number("0.99999").rounded() == "1.000"
 expect number("-0.00001").rounded() == "-0.000"
 
+test "a half is rounded to even, and a hair more or less to the nearest" {
+  expect number("0.0005").rounded() == "0.000" and number("0.0015").rounded() == "0.002"
+  expect number("-0.0025").rounded() == "-0.002" and number("-0.0035").rounded() == "-0.004"
+  expect number("0.00050000000000000000000001").rounded() == "0.001"
+  expect number("0.00149999999999999999999999").rounded() == "0.001"
+}
+
 type Denominator = Int where 1 <= it <= 1000
 
 test "what's printed exactly reads back the same" (above: Int, below: Denominator) {
