@@ -26,4 +26,4 @@
 - A name is one word with no comma or control character. No two loads have the same name.
 - Loads and washouts are reported in the file's order, and tied corners by x and then y.
 - Decimals have three places, with halves rounded to even. A tiny negative number shows as -0.000.
-- Only the first mistake in the input is reported, and then no report is printed.
+- Only the first mistake in the input is reported, and then no report is printed. A statement is judged as a whole, and a hole only once the outline has been read.

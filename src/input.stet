@@ -11,50 +11,67 @@ pub data Mistake { message: Text }
 type Word { text: Text, line: Int }
 type Statement { keyword: Word, operands: List<Word> }
 
+// What has been read so far. Each hole keeps its keyword, for the line number.
+type Draft {
+  outline: Polygon? = none,
+  holes: List<(Word, Polygon)> = [],
+  loads: Map<Text, Point> = Map(),
+  washouts: Map<Text, List<Polygon>> = Map(),
+}
+
 pub fn parse(lines: [List<u8>]) -> Design {
-  var outline: Polygon? = none
-  var holes = List<(Word, Polygon)>()
-  var loads = Map<Text, Point>(), washouts = Map<Text, List<Polygon>>()
-  for statement in statements(lines) {
-    Statement { keyword, operands } = statement
-    match keyword.text {
-      "outline" => {
-        if outline is not none { fail keyword.mistake("there's already an outline") }
-        outline = parse_polygon(keyword, operands)
-      }
-      "hole" => holes.push((keyword, parse_polygon(keyword, operands)))
-      "washout" => {
-        name = statement.name()
-        washouts.get_or_insert(name, []).push(parse_polygon(keyword, operands[1..]))
-      }
-      "load" => {
-        name = statement.name()
-        if loads.has(name) { fail keyword.mistake("there's already a load named {name}") }
-        [_, position] = operands else fail keyword.mistake("a load has a name and one position x,y")
-        loads[name] = position.point()
-      }
-      else => fail keyword.unexpected("outline, hole, load or washout")
-    }
+  var draft = Draft {}
+  each_statement(lines, statement => draft.add(statement)) catch mistake {
+    // Holes are tested all at once at the end, so one of them may be an earlier mistake.
+    if draft.outline is some(outline) { _ = build_footing(outline, draft.holes) }
+    fail mistake
   }
 
+  Draft { outline, holes, loads, washouts } = take draft
   footing = build_footing(outline else fail Mistake { message: "there's no outline" }, holes)
   Design { footing, loads, washouts }
 }
 
-// A line that begins with a letter starts a statement, and any other continues the one above.
-fn statements(lines: [List<u8>]) -> List<Statement> {
-  var found = List<Statement>()
+fn Draft.add(edit self, statement: Statement) {
+  Statement { keyword, operands } = statement
+  match keyword.text {
+    "outline" => {
+      if @outline is not none { fail keyword.mistake("there's already an outline") }
+      @outline = parse_polygon(keyword, operands)
+    }
+    "hole" => @holes.push((keyword, parse_polygon(keyword, operands)))
+    "washout" => {
+      name = statement.name()
+      @washouts.get_or_insert(name, []).push(parse_polygon(keyword, operands[1..]))
+    }
+    "load" => {
+      name = statement.name()
+      if @loads.has(name) { fail keyword.mistake("there's already a load named {name}") }
+      [_, position] = operands else fail keyword.mistake("a load has a name and one position x,y")
+      @loads[name] = position.point()
+    }
+    else => fail keyword.unexpected("outline, hole, load or washout")
+  }
+}
+
+// A line that begins with a letter starts a statement, and any other continues the one above. Each
+// statement is handled before the next is read, so that mistakes are found in order.
+fn each_statement(lines: [List<u8>], handle: fn(Statement) fails Mistake) {
+  var pending: Statement? = none
   for at, line in lines {
+    starts_anew = line.trim_start().first() is some(byte) and byte.is_letter()
+    if starts_anew and pending.take() is some(finished) { handle(finished) }
+
     words = split_words(line, at + 1)
     first = words.first() else continue
-    if first.text[0].is_letter() or found.is_empty() {
-      found.push(Statement { keyword: first, operands: words[1..] })
+    if edit pending is some(statement) {
+      statement.operands.extend(words)
     } else {
-      found[found.size - 1].operands.extend(words)
+      pending = Statement { keyword: first, operands: words[1..] }
     }
   }
 
-  found
+  if pending is some(finished) { handle(finished) }
 }
 
 // Words are printed in the report and in messages, so none may hold a control character.

@@ -61,3 +61,14 @@ expect complaint(square + "washout 0,0 1,0 1,1 0,1")
 
 expect complaint([0xff]) == "line 1: this isn't UTF-8 text"
 expect complaint(square + "load a{Char(0x1b)}[2J 1,1") == "line 2: this has a control character"
+
+test "of two mistakes, the earlier is reported" {
+  mistakes = ["laod a 1,1", "load b", "hole 5,5 7,5 5,6", "hole 1,1 2,2", "load c{Char(1)} 1,1"]
+  earlier = square + mistakes[each(0..5)]
+  expect complaint(earlier).starts_with("line 2: ")
+  expect complaint(earlier + "\n" + mistakes[each(0..5)]) == complaint(earlier)
+}
+
+test "an unreadable line in the middle of a shape isn't taken for the shape's end" {
+  expect complaint("outline 0,0 6,0\n  0,6{Char(1)}") == "line 2: this has a control character"
+}
