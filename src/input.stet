@@ -76,7 +76,13 @@ fn each_statement(lines: [List<u8>], handle: fn(Statement) fails Mistake) {
 
 // Words are printed in the report and in messages, so none may hold a control character.
 fn split_words(bytes: [u8], line: Int) -> List<Word> {
-  (before_comment, _) = bytes.cut('#')
+  (before_comment, comment) = bytes.cut('#')
+
+  // An editor may show that as a line break, and a load after it would silently go unchecked.
+  if comment is some(remark) and remark.trim_end().has('\r') {
+    fail mistake_on(line, "this comment has a carriage return with no line feed")
+  }
+
   text = before_comment.utf8() else fail mistake_on(line, "this isn't UTF-8 text")
   if text.words().any(word => word.chars.any(char => char.is_unsafe_to_print())) {
     fail mistake_on(line, "this has a control character")

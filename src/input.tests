@@ -72,3 +72,9 @@ test "of two mistakes, the earlier is reported" {
 test "an unreadable line in the middle of a shape isn't taken for the shape's end" {
   expect complaint("outline 0,0 6,0\n  0,6{Char(1)}") == "line 2: this has a control character"
 }
+
+test "a comment can't hide a load behind a carriage return" {
+  expect complaint("outline 0,0 6,0 0,6 # the pad\rload a 9,9\r")
+    == "line 1: this comment has a carriage return with no line feed"
+  expect complaint("outline 0,0 6,0 0,6 # the pad\r") == "accepted"
+}
