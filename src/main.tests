@@ -98,3 +98,29 @@ test "bad input exits with 2, and prints no report" with scenarios {
     expect run_command("").exit_code == 2
   })
 }
+
+// A thorough run also damages this input, which has every part of the format.
+test "the README's example gives the verdicts that it shows" with scenarios {
+  pier = """
+    outline 0,0 6000,0 8000,2000  # a pointed nose
+      6000.0,4000 0,8000/2 0,0
+    hole 1000,1500 2000,1500 2000,2500 1000,2500
+    load dead 3600,2000
+    load wind 4300,1850
+    washout scour 5000,0 9000,0 9000,4000
+    """
+  ending = """
+      load dead at (3600, 2000) passes
+        least pressure  0.592
+      load wind at (4300, 1850) FAILS
+        least pressure  -0.360
+        lifts most at   (0, 4000)
+
+    4 load checks, 1 failed
+
+    """
+  with_tool(() => {
+    run = run_command("--rounded -", input: pier)
+    expect run.exit_code == 1 and run.stdout.ends_with(ending)
+  })
+}

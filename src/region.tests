@@ -1,4 +1,5 @@
-import ./helpers { Site, cut, points }
+import ./helpers { Site, cut, point, points }
+import ./section { Section }
 
 const square = "0,0 6,0 6,6 0,6"
 
@@ -53,4 +54,36 @@ test "the check that edges join up notices one that's missing, doubled or backwa
   expect not join_up(others)
   expect not join_up(edges + [edges[at]])
   expect not join_up(others + [Edge { from: edges[at].to, to: edges[at].from }])
+}
+
+// Counts the edges that go up on the point's right, less those that go down.
+fn winding(edges: [Edge], probe: Point) -> Int {
+  edges.sum(edge => {
+    rise = Int(is_above(edge.to, probe)) - Int(is_above(edge.from, probe))
+    if edge.line().side(probe) == rise { rise } else { 0 }
+  })
+}
+
+fn is_above(corner: Point, probe: Point) -> Bool {
+  corner.coordinates().1.compare(probe.coordinates().1) > 0
+}
+
+test "the edges go once around the ground that's left, and around nothing else" (site: Site) {
+  edges = site.region().edges
+  kept = site.kept().flat_map(polygon => polygon.edges())
+  removed = site.removed().flat_map(polygon => polygon.edges())
+  for x in 0..12 {
+    for y in 0..12 {
+      // These offsets keep it off every line between two pegs.
+      probe = point("{x * 101 + 37}/202,{y * 103 + 59}/206")
+      is_left = winding(kept, probe) != 0 and winding(removed, probe) == 0
+      expect winding(edges, probe) == Int(is_left)
+    }
+  }
+}
+
+test "wedges that meet at a point keep their areas" {
+  gaps = ["3,3 6,3 6,6", "3,3 3,6 0,6 0,3", "3,3 0,0 3,0"]
+  region = cut(square, gaps)
+  expect Section.of(region).area().exact() == "18"
 }
