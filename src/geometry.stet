@@ -3,7 +3,7 @@
 import big { Integer }
 import ./fraction { Fraction, common_factor, exact_quotient }
 import ./ratio { Ratio }
-import ./vector { Vector, multiples_are_alike, signs_agree, volume }
+import ./vector { Vector, multiples_are_alike, volume }
 
 // The point (x / scale, y / scale), in millimeters. `Point.new` puts it in lowest terms, so `==`
 // compares positions.
@@ -60,11 +60,6 @@ pub fn Point.new(x: Integer, y: Integer, scale: Integer) -> Point {
   claim if scale.value() > 0 { result.vector().is_like(values(x, y, scale)) }
 
   (new_x, new_y, new_scale) = lowest_terms(x, y, scale)
-  proof signs_agree(values(new_x, new_y, new_scale), values(x, y, scale), Vector {
-    x: 0,
-    y: 0,
-    z: 1,
-  })
 
   if new_scale.negative {
     return Point { x: new_x.neg(), y: new_y.neg(), scale: new_scale.neg() }
@@ -114,7 +109,7 @@ pub proof fn points_are_ordered(a: Point, b: Point, c: Point) {
   claim if a.precedes(b) and b.precedes(c) { a.precedes(c) }
 }
 
-pub proof fn order_has_no_gaps(a: Point, b: Point, c: Point) {
+proof fn order_has_no_gaps(a: Point, b: Point, c: Point) {
   claim if a.precedes(c) { a.precedes(b) or b.precedes(c) }
 }
 
@@ -187,10 +182,6 @@ pub fn Line.side(self, point: Point) -> Int {
 pub proof fn side_is_turn(line: Line, from: Point, to: Point, point: Point) {
   require line.vector().is_like(from.vector().cross(to.vector()))
   claim line.vector().dot(point.vector()).sign() == turn(from, to, point)
-
-  signs_agree(line.vector(), from.vector().cross(to.vector()), point.vector())
-  prove from.vector().cross(to.vector()).dot(point.vector())
-    == volume(from.vector(), to.vector(), point.vector())
 }
 
 // Returns the point where two lines meet. They mustn't be parallel.

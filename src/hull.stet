@@ -1,5 +1,5 @@
 // The convex hull of some points, by Andrew's monotone chain.
-import ./geometry { Line, Point, are_in_order, order_has_no_gaps, side_is_turn, turn }
+import ./geometry { Line, Point, are_in_order, side_is_turn, turn }
 import ./vector { Vector, volume }
 
 part proofs/hull
@@ -24,7 +24,6 @@ pub fn convex_hull(points: [Point]) -> List<Point> {
   backward = points.reversed()
   lower = half_hull(points, proof_only(true))
   upper = half_hull(backward, proof_only(false))
-  proof halves_bound_all(points, lower, upper)
   lower + upper
 }
 
@@ -38,13 +37,13 @@ fn half_hull(points: [Point], rising: ProofOnly<Bool>) -> List<Point> {
 
   var chain = List<Point>()
   for at, point in points {
+    // The chain can stand in for the points so far, and dropping one that doesn't bulge keeps that
+    // so.
     invariant is_part_way(chain, points, at, rising)
     invariant if at > 0 { chain[chain.size - 1] == points[at - 1] }
     invariant chain.size >= min(at, 2)
 
     while chain is [.., before, last] and not turns_left(before, last, point) {
-      invariant is_part_way(chain, points, at, rising)
-
       proof drop_last(chain, points, at, rising)
       _ = chain.pop()
     }
@@ -53,7 +52,6 @@ fn half_hull(points: [Point], rising: ProofOnly<Bool>) -> List<Point> {
     chain.push(point)
   }
 
-  prove chain + points[points.size..] == chain[..chain.size - 1] + [points[points.size - 1]]
   _ = chain.pop()
   chain
 }

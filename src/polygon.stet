@@ -1,6 +1,5 @@
 // The shape of an outline, a hole or a washout.
 import ./geometry { Line, Point, in_order, side_is_turn, turn }
-import ./vector { volume }
 
 part proofs/polygon
 
@@ -132,8 +131,6 @@ fn refuse_repeats(corners: [Point]) {
   claim succeeds == are_apart(corners)
 
   sorted = in_order(corners)
-  proof permutation_all_pairs(sorted, corners, (a, b) => a.precedes(b) or b.precedes(a))
-  proof permutation_all_pairs(corners, sorted, (a, b) => a.precedes(b) or b.precedes(a))
   for at in 1..sorted.size {
     invariant every j in 0..at {
       every i in 0..j { sorted[i].precedes(sorted[j]) }

@@ -24,21 +24,9 @@ pub spec fn Ratio.over(self, other: Ratio) -> Ratio {
 
 pub spec fn whole(number: Int) -> Ratio { Ratio { above: number, below: 1 } }
 
-pub proof fn equals_carries_over(a: Ratio, b: Ratio, c: Ratio) {
-  require a.equals(b), b.equals(c)
-  claim a.equals(c)
-
-  prove (a.above * c.below - c.above * a.below) * b.below == 0
-}
-
 pub proof fn equals_add_up(a: Ratio, b: Ratio, same_a: Ratio, same_b: Ratio) {
   require a.equals(same_a), b.equals(same_b)
   claim a.plus(b).equals(same_a.plus(same_b))
-}
-
-pub proof fn equals_multiply(a: Ratio, b: Ratio, same_a: Ratio, same_b: Ratio) {
-  require a.equals(same_a), b.equals(same_b)
-  claim a.times(b).equals(same_a.times(same_b))
 }
 
 // The ratio is this many parts of the given size.

@@ -37,13 +37,7 @@ fn join_up(edges: [Edge]) -> Bool {
     }
   }
 
-  starts = edges.map(edge => edge.from)
-  ends = edges.map(edge => edge.to)
-  if in_order(starts) != in_order(ends) { return false }
-
-  prove is_permutation(starts, ends)
-  prove every i in 0..edges.size { starts.has(ends[i]) }
-  true
+  in_order(edges.map(edge => edge.from)) == in_order(edges.map(edge => edge.to))
 }
 
 // The corners are the ends of the edges: all of them, and nothing else.
@@ -63,7 +57,6 @@ pub fn Region.corners(self) -> List<Point> {
 
   starts = @edges.map(edge => edge.from)
   var corners = in_order(starts)
-  prove every i in 0..starts.size { corners.has(starts[i]) }
   prove every corner in corners { starts.has(corner) }
   corners.dedup()
   corners

@@ -50,12 +50,6 @@ pub fn Report.of(design: Design, style: Style) -> Report {
   var report = check_case("Full support", design.footing.contact([]), design.loads, style)
   spec first = report
   for at in 0..design.washouts.size {
-    invariant every washout in washouts[..at] {
-      check_washout(design, washout.key, washout.value, style) returns _
-    }
-
-    invariant every washout in washouts[..at] { design.footing.contact(washout.value) returns _ }
-    invariant report.failures == first.failures + failures_after(washouts[..at], design)
     invariant report.text
       == first.text + washouts[..at].flat_map(
         washout => check_washout(design, washout.key, washout.value, style).text.bytes
@@ -96,16 +90,8 @@ fn check_case(title: Str, ground: Contact?, loads: Map<Text, Point>, style: Styl
       + "\n"
 
   var report = Report { text: "{title}\n{describe_ground(ground, style)}", failures: 0 }
-  spec above = report.text
   for at in 0..loads.size {
-    invariant every load in entries[..at] {
-      check_load(ground, load.key, load.value, style) returns _
-    }
-
     invariant report.failures == failures_on(ground, entries[..at])
-    invariant report.text
-      == above
-        + entries[..at].flat_map(load => check_load(ground, load.key, load.value, style).text.bytes)
 
     report.add(check_load(ground, loads.key_at(at), loads.value_at(at), style))
   }

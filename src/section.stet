@@ -3,9 +3,7 @@ import big { Integer }
 import ./fraction { Fraction, common_factor, exact_quotient }
 import ./geometry { Point }
 import ./polygon { Edge }
-import ./ratio {
-  Ratio, equals_add_up, equals_carries_over, equals_multiply, parts_add, parts_multiply, whole,
-}
+import ./ratio { Ratio, equals_add_up, parts_add, parts_multiply, whole }
 import ./region { Region }
 
 part proofs/section
@@ -84,8 +82,8 @@ pub fn Section.of(region: Region) -> Section {
   claim result.integrates(region.edges)
 
   var total = triangle(region.edges[0])
-  proof first_triangle(total, region.edges)
   for at in 1..region.edges.size {
+    // The total so far is the textbook's sum over the edges so far.
     invariant total.integrates(region.edges[..at])
 
     next = triangle(region.edges[at])
@@ -203,7 +201,6 @@ fn Section.plus(self, other: Section) -> Section {
     denominator: @denominator.mul(my_scale),
   }
 
-  prove @denominator.value() * my_scale.value() == other.denominator.value() * other_scale.value()
   prove every integrand: Integrand {
     sum.integral(integrand).equals(@integral(integrand).plus(other.integral(integrand)))
   } by {

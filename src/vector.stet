@@ -29,10 +29,6 @@ pub proof fn multiples_are_alike(small: Vector, large: Vector, factor: Int) {
   require large == Vector { x: small.x * factor, y: small.y * factor, z: small.z * factor }
 
   claim small.is_like(large)
-
-  prove every probe: Vector { small.dot(probe).sign() == large.dot(probe).sign() } by {
-    prove large.dot(probe) == small.dot(probe) * factor
-  }
 }
 
 pub proof fn signs_agree(one: Vector, other: Vector, probe: Vector) {

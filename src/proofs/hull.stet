@@ -43,7 +43,6 @@ proof fn middle_is_kept(line: Vector, first: Point, middle: Point, last: Point, 
   a = first.vector()
   b = middle.vector()
   c = last.vector()
-  prove volume(a, b, c) <= 0
   way = if rising { 1 } else { -1 }
   before = a.cross(b)
   beyond = b.cross(c)
@@ -66,6 +65,7 @@ proof fn between(line: Vector, a: Vector, b: Vector, c: Vector, way: Int) {
   across = a.cross(c)
   prove across.y * b.z == before.y * c.z + beyond.y * a.z
   if before.y != 0 or beyond.y != 0 {
+    // The line's sum at b blends those at a and c, and grows with b's height above their segment.
     prove across.y * line.dot(b)
       == beyond.y * line.dot(a) + before.y * line.dot(c) - line.y * volume(a, b, c)
     blend_is_kept(
@@ -81,8 +81,6 @@ proof fn between(line: Vector, a: Vector, b: Vector, c: Vector, way: Int) {
   } else {
     // All three are on one upright line.
     prove line.dot(b) * a.z - line.dot(a) * b.z == line.x * before.y - line.y * before.x
-    prove line.y * before.x <= 0
-    prove line.dot(b) * a.z >= 0
   }
 }
 
@@ -111,39 +109,15 @@ proof fn drop_last(chain: [Point], points: [Point], at: Int, rising: Bool) {
   last = chain.size - 1
   with_it = chain + points[at..]
   without_it = chain[..last] + points[at..]
-  prove without_it == with_it.without(last)
-  prove is_swept(without_it, rising)
   prove every line: Vector {
     if faces(line, rising) and keeps(line, without_it) { keeps(line, points) }
   } by {
-    prove with_it[last - 1] == without_it[last - 1] and with_it[last + 1] == without_it[last]
     middle_is_kept(line, with_it[last - 1], with_it[last], with_it[last + 1], rising)
     prove keeps(line, with_it)
-    unfold bounds(with_it, points, rising)
   }
-
-  unfold bounds(without_it, points, rising)
 }
 
 proof fn add_next(chain: [Point], points: [Point], at: Int, rising: Bool) {
   require is_part_way(chain, points, at, rising), at < points.size
   claim is_part_way(chain + [points[at]], points, at + 1, rising)
-
-  prove chain + [points[at]] + points[at + 1..] == chain + points[at..]
-}
-
-proof fn halves_bound_all(points: [Point], lower: [Point], upper: [Point]) {
-  require points.size > 0, lower.size > 0, upper.size > 0
-  require bounds(lower + [upper[0]], points, true),
-    bounds(upper + [lower[0]], points.reversed(), false)
-
-  claim every line: Vector {
-    if keeps(line, lower + upper) { keeps(line, points) }
-  } by {
-    prove keeps(line, lower) and keeps(line, upper)
-    prove keeps(line, lower + [upper[0]]) and keeps(line, upper + [lower[0]])
-    unfold bounds(lower + [upper[0]], points, true)
-    unfold bounds(upper + [lower[0]], points.reversed(), false)
-    prove every i in 0..points.size { points[i] == points.reversed()[points.size - 1 - i] }
-  }
 }

@@ -30,10 +30,7 @@ proof fn resultants_are_alike(section: Section, load: Vector, plane: Vector, sam
   prove every probe: Vector {
     load.dot(probe).sign() == resultant(section, same_plane).dot(probe).sign()
   } by {
-    signs_agree(load, resultant(section, plane), probe)
-    signs_agree(plane, same_plane, resultant(section, probe))
     resultant_is_mutual(section, plane, probe)
-    resultant_is_mutual(section, same_plane, probe)
   }
 }
 
@@ -48,8 +45,6 @@ proof fn like_columns(a: Vector, b: Vector, same_a: Vector, same_b: Vector, c: V
   signs_agree(a, same_a, b.cross(c))
   signs_agree(b, same_b, c.cross(same_a))
   prove volume(a, b, c) == a.dot(b.cross(c))
-  prove same_a.dot(b.cross(c)) == b.dot(c.cross(same_a))
-  prove same_b.dot(c.cross(same_a)) == volume(same_a, same_b, c)
 }
 
 // The line through two resultants is where the load leaves no pressure at their lines' crossing.
@@ -65,9 +60,6 @@ proof fn sides_cross_at_corner(plane: Vector, before: Vector, corner: Vector, be
 
   bend = volume(before, corner, beyond)
   crossing = before.cross(corner).cross(corner.cross(beyond))
-  prove crossing.x == corner.x * bend
-  prove crossing.y == corner.y * bend
-  prove crossing.z == corner.z * bend
   prove plane.dot(crossing) == plane.dot(corner) * bend
 }
 
@@ -94,7 +86,6 @@ proof fn side_answers_for_corner(
   )
   resultants_line_up(section, a, b, load.vector())
   unfold turn(arriving.from, arriving.to, leaving.to)
-  unfold turn(side.from, side.to, load)
   sides_cross_at_corner(
     plane_under(section, load.vector()),
     arriving.from.vector(),

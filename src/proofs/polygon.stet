@@ -34,9 +34,6 @@ spec fn shifted(at: Int, first: Int, size: Int) -> Int {
 proof fn swapping_reverses_turn(a: Point, b: Point, c: Point) {
   claim turn(b, a, c) == -turn(a, b, c)
   claim turn(a, c, b) == -turn(a, b, c)
-
-  prove volume(b.vector(), a.vector(), c.vector()) == -volume(a.vector(), b.vector(), c.vector())
-  prove volume(a.vector(), c.vector(), b.vector()) == -volume(a.vector(), b.vector(), c.vector())
 }
 
 proof fn rotation_keeps_sides(corners: [Point], first: Int) {
@@ -48,7 +45,6 @@ proof fn rotation_keeps_sides(corners: [Point], first: Int) {
   claim every side in before { moved.has(side) }
 
   size = corners.size
-  prove every at in 0..size { moved[at] == before[shifted(at, first, size)] }
   prove every at in 0..size { before[at] == moved[shifted(at, size - first, size)] }
 }
 
@@ -60,7 +56,6 @@ proof fn mirror_keeps_sides(corners: [Point]) {
   before = sides_of(corners)
   moved = sides_of(mirrored(corners))
   prove every at in 0..size { moved[at].flipped() == before[size - 1 - at] }
-  prove every at in 0..size { before[at].flipped() == moved[size - 1 - at] }
 }
 
 proof fn meeting_carries_over(one: [Point], other: [Point]) {
@@ -86,7 +81,6 @@ proof fn same_sides_meet_alike(one: [Point], other: [Point]) {
   claim meets_itself(one) == meets_itself(other)
 
   meeting_carries_over(one, other)
-  meeting_carries_over(other, one)
 }
 
 proof fn reversal_is_a_mirror(corners: [Point]) {
@@ -101,8 +95,6 @@ proof fn relisting_keeps_simplicity(corners: [Point], relisted: [Point], first: 
   claim is_simple(corners) == is_simple(relisted)
 
   turned = rotated(corners, first)
-  prove is_permutation(relisted, corners)
-  permutation_all_pairs(relisted, corners, (a, b) => a.precedes(b) or b.precedes(a))
   prove are_apart(corners) == are_apart(relisted)
 
   rotation_keeps_sides(corners, first)
@@ -112,7 +104,6 @@ proof fn relisting_keeps_simplicity(corners: [Point], relisted: [Point], first: 
   same_sides_meet_alike(turned, further)
   reversal_is_a_mirror(turned)
   mirror_keeps_sides(further)
-  same_sides_meet_alike(mirrored(further), further)
 }
 
 // Neither listing's leftmost corner precedes the other's, so they're the same corner.
@@ -121,12 +112,6 @@ proof fn leftmost_ignores_start(corners: [Point], first: Int, i: Int, j: Int) {
   require is_leftmost(corners, i), is_leftmost(rotated(corners, first), j)
 
   claim rotated(corners, i) == rotated(rotated(corners, first), j)
-
-  size = corners.size
-  relisted = rotated(corners, first)
-  prove relisted[shifted(i, size - first, size)] == corners[i]
-  prove relisted[j] == corners[shifted(j, first, size)]
-  prove i == shifted(j, first, size)
 }
 
 proof fn leftmost_of_reversed(corners: [Point], at: Int) {
@@ -134,8 +119,6 @@ proof fn leftmost_of_reversed(corners: [Point], at: Int) {
 
   claim is_leftmost(corners, corners.size - 1 - at)
   claim rotated(corners.reversed(), at) == mirrored(rotated(corners, corners.size - 1 - at))
-
-  prove every i in 0..corners.size { corners[i] == corners.reversed()[corners.size - 1 - i] }
 }
 
 proof fn orienting_ignores_direction(corners: [Point], first: Int) {
@@ -144,10 +127,6 @@ proof fn orienting_ignores_direction(corners: [Point], first: Int) {
 
   size = corners.size
   listed = rotated(corners, first)
-  prove listed[1] == corners[shifted(1, first, size)]
-  prove listed[size - 1] == corners[shifted(size - 1, first, size)]
-  prove listed[1].precedes(listed[size - 1]) != listed[size - 1].precedes(listed[1])
-  prove mirrored(mirrored(listed)) == listed
   swapping_reverses_turn(listed[0], listed[1], listed[size - 1])
 }
 

@@ -34,8 +34,6 @@ proof fn scaling_keeps_sign(plane: Vector, scaled: Vector, factor: Int, point: V
   require scaled == Vector { x: plane.x * factor, y: plane.y * factor, z: plane.z * factor }
 
   claim (scaled.dot(point) >= 0) == (plane.dot(point) >= 0)
-
-  prove scaled.dot(point) == plane.dot(point) * factor
 }
 
 proof fn centered_solution(u: Vector, v: Vector, w: Vector, t: Vector) {
@@ -43,7 +41,5 @@ proof fn centered_solution(u: Vector, v: Vector, w: Vector, t: Vector) {
 
   claim volume(t, v, w) == 0 and volume(u, t, w) == 0 and volume(u, v, t) > 0
 
-  prove volume(t, v, w) * w.z == 0
-  prove volume(u, t, w) * w.z == 0
   prove volume(u, v, t) * w.z == volume(u, v, w) * t.z
 }

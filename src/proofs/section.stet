@@ -11,15 +11,6 @@ spec fn Section.is_sum_of(self, a: Section, b: Section) -> Bool {
   }
 }
 
-proof fn first_triangle(first: Section, edges: [Edge]) {
-  require edges.size > 0, first.is_term_of(edges[0])
-  claim first.integrates(edges[..1])
-
-  prove every integrand: Integrand {
-    textbook_sum(edges[..1], integrand) == textbook_term(edges[0], integrand)
-  }
-}
-
 proof fn one_more_triangle(total: Section, next: Section, sum: Section, edges: [Edge], at: Int) {
   require 0 <= at < edges.size, total.integrates(edges[..at])
   require next.is_term_of(edges[at]), sum.is_sum_of(total, next)
@@ -31,13 +22,7 @@ proof fn one_more_triangle(total: Section, next: Section, sum: Section, edges: [
   } by {
     before = textbook_sum(edges[..at], integrand)
     term = textbook_term(edges[at], integrand)
-    prove textbook_sum(edges[..at + 1], integrand) == before.plus(term)
     equals_add_up(total.integral(integrand), next.integral(integrand), before, term)
-    equals_carries_over(
-      sum.integral(integrand),
-      total.integral(integrand).plus(next.integral(integrand)),
-      before.plus(term),
-    )
   }
 }
 
@@ -61,8 +46,6 @@ proof fn parallel_axes(uv: Int, u: Int, v: Int, one: Int, below: Int) {
   }
 
   central = Ratio { above: uv, below }.minus(shift)
-  prove shift.above == one * u * v * below * below
-  prove shift.below == below * below * below * one * one
   prove central.above == (uv * one - u * v) * one * below * below * below
   prove central.below == below * below * below * below * one * one
   prove (uv * one - u * v) * central.below == central.above * (one * below)
@@ -83,21 +66,12 @@ proof fn term_in_parts(
   require term.below == same_cross.below * same_weight.below * divisor * spare
 
   claim term.equals(cross.times(weight).over(whole(divisor)))
-
-  equals_multiply(cross, weight, same_cross, same_weight)
-  divided = same_cross.times(same_weight).over(whole(divisor))
-  prove divided.equals(cross.times(weight).over(whole(divisor)))
-  equals_carries_over(term, divided, cross.times(weight).over(whole(divisor)))
 }
 
 proof fn square_in_parts(a: Ratio, b: Ratio, u0: Int, u1: Int, s: Int) {
   require a.counts(u0, s), b.counts(u1, s)
   claim a.times(a).plus(a.times(b)).plus(b.times(b)).counts(u0 * u0 + u0 * u1 + u1 * u1, s * s)
 
-  parts_multiply(a, a, u0, u0, s)
-  parts_multiply(a, b, u0, u1, s)
-  parts_multiply(b, b, u1, u1, s)
-  parts_add(a.times(a), a.times(b), u0 * u0, u0 * u1, s * s)
   parts_add(a.times(a).plus(a.times(b)), b.times(b), u0 * u0 + u0 * u1, u1 * u1, s * s)
 }
 
@@ -135,21 +109,18 @@ proof fn triangle_is_term(
   parts_add(rising, falling, x0 * y1, x1 * y0, s * s)
   prove term.integral(:one).equals(textbook_term(edge, :one)) by {
     term_in_parts(term.integral(:one), cross, whole(1), 2, area, whole(1), 12 * s * s)
-    unfold textbook_term(edge, :one)
   }
 
   prove term.integral(:x).equals(textbook_term(edge, :x)) by {
     parts_add(from.0, to.0, x0, x1, s)
     same = Ratio { above: x0 + x1, below: s }
     term_in_parts(term.integral(:x), cross, from.0.plus(to.0), 6, area, same, 4 * s)
-    unfold textbook_term(edge, :x)
   }
 
   prove term.integral(:y).equals(textbook_term(edge, :y)) by {
     parts_add(from.1, to.1, y0, y1, s)
     same = Ratio { above: y0 + y1, below: s }
     term_in_parts(term.integral(:y), cross, from.1.plus(to.1), 6, area, same, 4 * s)
-    unfold textbook_term(edge, :y)
   }
 
   prove term.integral(:xx).equals(textbook_term(edge, :xx)) by {
@@ -165,20 +136,15 @@ proof fn triangle_is_term(
     weight = from.1.times(from.1).plus(from.1.times(to.1)).plus(to.1.times(to.1))
     same = Ratio { above: y0 * y0 + y0 * y1 + y1 * y1, below: s * s }
     term_in_parts(term.integral(:yy), cross, weight, 12, area, same, 2)
-    unfold textbook_term(edge, :yy)
   }
 
   prove term.integral(:xy).equals(textbook_term(edge, :xy)) by {
-    parts_multiply(from.0, from.1, x0, y0, s)
-    parts_multiply(to.0, to.1, x1, y1, s)
     parts_add(from.0.times(from.1), to.0.times(to.1), x0 * y0, x1 * y1, s * s)
     ends = from.0.times(from.1).plus(to.0.times(to.1)).times(whole(2))
     parts = 2 * (x0 * y0 + x1 * y1)
-    prove ends.counts(parts, s * s)
     parts_add(ends, rising, parts, x0 * y1, s * s)
     parts_add(ends.plus(rising), falling, parts + x0 * y1, x1 * y0, s * s)
     same = Ratio { above: parts + x0 * y1 + x1 * y0, below: s * s }
     term_in_parts(term.integral(:xy), cross, ends.plus(rising).plus(falling), 24, area, same, 1)
-    unfold textbook_term(edge, :xy)
   }
 }
