@@ -8,7 +8,7 @@ Build it with `stet build`, which writes tmp/main.
     tmp/main --rounded examples/pier.txt    # decimals only
     tmp/main - < examples/pier.txt
 
-It exits with 0 if every load passes, 1 if any fails, 2 if the input is wrong, and 3 if the report couldn't be written.
+It exits with 0 if every load passes, 1 if any fails, 2 if the input is wrong, and 3 if the report couldn't be written. A closed pipe, as after `| head`, ends it quietly by the usual signal.
 
 ## The input
 
@@ -54,19 +54,39 @@ Ixx, Iyy and Ixy are the integrals of y², x² and xy, measured from the center.
 
 ## What's proved, and what's tested
 
-Proved, given the corners and the integrals that were found for the supported area:
+The proofs cover every run that finishes. They don't say that a run will finish, and they rely on the library's arithmetic. They stop at three places: reading the text, cutting holes and washouts out of the outline, and laying out the rows.
+
+**Proved of each shape,** given the corners that were read:
+- It's accepted exactly when it has at least three corners, repeats none, and doesn't touch or cross itself. It's then kept with the sides that were listed.
+- Whichever corner is listed first, and whichever way round they go, it's accepted or refused alike, and is stored the same. Everything is computed from that stored form.
+
+**Proved of each support,** given the edges that were found for the ground that's left:
+- The area, center and second moments are exactly what the textbook's formulas for a polygon give for those edges.
+- The corners that are checked are the ends of those edges, all of them and no others.
 - The plane of pressure balances the load, in force and in both moments.
-- A load passes exactly when none of those corners has negative pressure.
+- A load passes exactly when no corner has negative pressure. Then nor has any point in a triangle of corners. A load at the center always passes.
 - A failure names the corner with the least pressure, along with any that tie with it, and no other.
+- A load passes exactly when it's in the kern, which is to say on the inner side of each of the kern's sides, or on one.
 
-It's also proved that a shape with distinct corners, if it's accepted, is stored the same whichever is listed first. Everything is computed from that stored form.
+**Proved of the report,** given the footing, loads and washouts that were read:
+- It has a block for full support and for each washout, and each block has every load, in order.
+- A load's line says "passes" or "FAILS" as its verdict does, and "FAILS" if no ground is left. The rows for the kern and for the corners that lift are made from the kern and the verdict above.
+- The last line gives the number of checks and of failures. The exit code is 1 if any failed and 0 if none did, unless the output was lost, which gives 3. Input that's refused gives 2, and no report.
+- A number's exact form has the same value as the number that was computed.
 
-Only tested:
-- Finding what holes and washouts leave, and its corners, area, center, second moments and kern. These are compared exactly with textbook shapes, and with an independent model on 300 random footings (test/reference.py).
-- That a load passes exactly when it's in the kern, and that the corners' direction doesn't matter.
-- Reading the file, refusing bad shapes, printing the report and choosing the exit code.
+**Checked on every run,** and not proved. The proofs above rest on these, and the program panics, with exit code 101 and no report, if one is false. No known input does that.
+- The edges that were found join up, with no loose end.
+- The supported area is positive, and so is the determinant of the pressure's equations.
+- The convex hull of the corners turns left at each of its own, and has the center inside it.
+- A sort left its points in order, and reducing a fraction left no remainder.
 
-Each time a fraction is reduced, the program checks that the division left no remainder.
+**Only tested:**
+- Finding the edges that holes and washouts leave, which includes storing each shape counterclockwise, and refusing holes that stick out or leave nothing.
+- That each of the kern's listed corners is a real one, and that they go around it once.
+- Reading the file, and which mistake or flaw is named.
+- Lowest terms, rounding, and the labels and layout of the rows.
+
+test/reference.py compares the whole report, byte for byte, with an independent model's on 300 random footings. Each has several loads, many on or just past the kern's edge, and up to three washouts, with its numbers written in every form that the input allows. The tests in src/ add textbook shapes and generated ones.
 
 ## Speed
 
