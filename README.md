@@ -66,7 +66,7 @@ The proofs cover every run that finishes. They don't say that a run will finish,
 - The plane of pressure balances the load, in force and in both moments.
 - A load passes exactly when no corner has negative pressure. Then nor has any point in a triangle of corners. A load at the center always passes.
 - A failure names the corner with the least pressure, along with any that tie with it, and no other.
-- A load passes exactly when it's in the kern, which is to say on the inner side of each of the kern's sides, or on one.
+- A load passes exactly when it's in the kern or on its edge, which is to say beyond none of the kern's sides.
 
 **Proved of the report,** given the footing, loads and washouts that were read:
 - It has a block for full support and for each washout, and each block has every load, in order.

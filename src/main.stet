@@ -41,7 +41,8 @@ fn main() -> u8 {
   // Otherwise it prints just that design's report, and exits with 1 if any load failed or 0 if none
   // did, unless the output was lost.
   claim before Report.of(design, _) { input.parse returned design }
-  claim not read_lines returned _
+  claim cli.read<Options> failed
+    or read_lines failed
     or input.parse failed
     or (result == 3 and io.with_stdout failed)
     or any Report.of(_, _) returned report {
