@@ -78,3 +78,8 @@ test "a comment can't hide a load behind a carriage return" {
     == "line 1: this comment has a carriage return with no line feed"
   expect complaint("outline 0,0 6,0 0,6 # the pad\r") == "accepted"
 }
+
+test "a comment can't hide a load behind a word processor's line break" {
+  line_break = each("\u{b}", "\u{2028}")
+  expect complaint(square + "# From the west{line_break}load wind 9,9").starts_with("line 2: ")
+}
