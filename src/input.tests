@@ -1,3 +1,4 @@
+import unicode
 import ./helpers { point, shape }
 
 const square = "outline 0,0 6,0 6,6 0,6\n"
@@ -82,4 +83,23 @@ test "a comment can't hide a load behind a carriage return" {
 test "a comment can't hide a load behind a word processor's line break" {
   line_break = each("\u{b}", "\u{2028}")
   expect complaint(square + "# From the west{line_break}load wind 9,9").starts_with("line 2: ")
+}
+
+test "a comment may hold any character but one that leaves the line" {
+  // Unicode has no whitespace beyond these.
+  for code in 0..=0x3000 {
+    char = Char.of(u32(code)) else panic("these are all characters")
+    if char == '\n' { continue }
+
+    stays_on_line =
+      not char.is_space() or char == '\t' or unicode.category(char) is :space_separator
+    outcome = complaint("outline 0,0 6,0 0,6 # From the west{char}load wind 9,9")
+    expect (code, outcome == "accepted") == (code, stays_on_line)
+  }
+}
+
+test "a comment may be in another encoding, and still can't hide a load" {
+  latin_1 = concat([square, "# caf", [0xe9, 0x85]])
+  expect complaint(latin_1) == "accepted"
+  expect complaint(concat([latin_1, "\u{2028}load wind 9,9"])).starts_with("line 2: ")
 }
