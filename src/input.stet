@@ -1,4 +1,5 @@
 // Reads the file that describes a footing. README.md gives its format.
+import unicode
 import ./footing { Footing }
 import ./geometry { Point }
 import ./polygon { Flaw, Polygon }
@@ -78,9 +79,9 @@ fn each_statement(lines: [List<u8>], handle: fn(Statement) fails Mistake) {
 fn split_words(bytes: [u8], line: Int) -> List<Word> {
   (before_comment, comment) = bytes.cut('#')
 
-  // An editor may show that as a line break, and a load after it would silently go unchecked.
-  if comment is some(remark) and remark.trim_end().has('\r') {
-    fail mistake_on(line, "this comment has a carriage return with no line feed")
+  // A load on what looks like the next line would silently go unchecked.
+  if comment is some(remark) and has_line_break(remark.utf8_lossy()) {
+    fail mistake_on(line, "this comment has a line break that isn't a line feed")
   }
 
   text = before_comment.utf8() else fail mistake_on(line, "this isn't UTF-8 text")
@@ -89,6 +90,13 @@ fn split_words(bytes: [u8], line: Int) -> List<Word> {
   }
 
   text.words().map(word => Word { text: word, line })
+}
+
+// Returns true if an editor may show some of the comment on a later line.
+fn has_line_break(comment: Str) -> Bool {
+  lines =
+    unicode.split_where(comment, char => char is '\n'..='\r' | '\u{85}' | '\u{2028}' | '\u{2029}')
+  lines[1..].any(line => not line.is_blank())
 }
 
 // A name has no comma, so that a missing one can't swallow the first corner.

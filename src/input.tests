@@ -1,4 +1,3 @@
-import unicode
 import ./helpers { point, shape }
 
 const square = "outline 0,0 6,0 6,6 0,6\n"
@@ -76,13 +75,14 @@ test "an unreadable line in the middle of a shape isn't taken for the shape's en
 
 test "a comment can't hide a load behind a carriage return" {
   expect complaint("outline 0,0 6,0 0,6 # the pad\rload a 9,9\r")
-    == "line 1: this comment has a carriage return with no line feed"
+    == "line 1: this comment has a line break that isn't a line feed"
   expect complaint("outline 0,0 6,0 0,6 # the pad\r") == "accepted"
 }
 
 test "a comment can't hide a load behind a word processor's line break" {
   line_break = each("\u{b}", "\u{2028}")
-  expect complaint(square + "# From the west{line_break}load wind 9,9").starts_with("line 2: ")
+  remark = each("", " From the west")
+  expect complaint(square + "#{remark}{line_break}load wind 9,9").starts_with("line 2: ")
 }
 
 test "a comment may hold any character but one that leaves the line" {
