@@ -103,3 +103,9 @@ test "a comment may be in another encoding, and still can't hide a load" {
   expect complaint(latin_1) == "accepted"
   expect complaint(concat([latin_1, "\u{2028}load wind 9,9"])).starts_with("line 2: ")
 }
+
+test "washouts whose names differ after a # aren't taken for one" {
+  west = "washout pier#1\n  0,0 2,0 2,6 0,6\n"
+  east = "washout pier#2\n  4,0 6,0 6,6 4,6\n"
+  expect complaint(square + west + east).starts_with("line 2: ")
+}
