@@ -109,3 +109,15 @@ test "washouts whose names differ after a # aren't taken for one" {
   east = "washout pier#2\n  4,0 6,0 6,6 4,6\n"
   expect complaint(square + west + east).starts_with("line 2: ")
 }
+
+test "a name is kept whole or refused, however its statement is laid out" {
+  name = "a{Char(u8(each(0x21..0x7f)))}1"
+  gap = each(" ", "\n", " # a remark\n")
+  (keyword, corners) = each(("load", "1,1"), ("washout", "0,0 1,0 0,1"))
+  design = design_of("{square}{keyword} {name}{gap}{corners}# a remark") catch _ {
+    expect name.has(',') or name.has('#')
+    return
+  }
+
+  expect design.loads.keys() + design.washouts.keys() == [name]
+}
