@@ -23,6 +23,7 @@ It exits with 0 if every load passes, 1 if any fails, 2 if the input is wrong, a
     washout scour 5000,0 9000,0 9000,4000
 
 - A position is `x,y` in millimeters, with no spaces or thousands separators. A number may be whole, a decimal or a fraction: `1200`, `-12.5`, `4000/3`.
+- A `#` starts a comment, which runs to the end of the line.
 - There's one outline, and any number of holes, loads and washouts. A shape lists its corners in order, either way round, and may go on over several lines.
 - A load is where the resultant of all the downward forces stands, the footing's own weight included.
 - A washout may reach outside the footing, overlap a hole or cut the support in two. Each is checked by itself, but those with the same name wash away together.

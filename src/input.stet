@@ -9,7 +9,7 @@ pub data Design { footing: Footing, loads: Map<Text, Point>, washouts: Map<Text,
 
 pub data Mistake { message: Text }
 
-type Word { text: Text, line: Int }
+type Word { text: Text, line: Int, touches_comment: Bool = false }
 type Statement { keyword: Word, operands: List<Word> }
 
 // What has been read so far. Each hole keeps its keyword, for the line number.
@@ -89,7 +89,12 @@ fn split_words(bytes: [u8], line: Int) -> List<Word> {
     fail mistake_on(line, "this has a control character")
   }
 
-  text.words().map(word => Word { text: word, line })
+  var words = text.words().map(word => Word { text: word, line })
+  if comment is not none and text == text.trim_end() and edit words.last() is some(last) {
+    last.touches_comment = true
+  }
+
+  words
 }
 
 // Returns true if an editor may show some of the comment on a later line.
@@ -99,9 +104,17 @@ fn has_line_break(comment: Str) -> Bool {
   lines[1..].any(line => not line.is_blank())
 }
 
-// A name has no comma, so that a missing one can't swallow the first corner.
 fn Statement.name(self) -> Text {
-  if @operands.first() is some(word) and not word.text.has(',') { return word.text }
+  // A name has no comma, so that a missing one can't swallow the first corner.
+  if @operands.first() is some(word) and not word.text.has(',') {
+    // Otherwise pier#1 and pier#2 would both be read as pier.
+    if word.touches_comment {
+      fail word.mistake("a name can't have a #, which starts a comment")
+    }
+
+    return word.text
+  }
+
   fail @keyword.mistake("a {@keyword.text} needs a name first, with no comma in it")
 }
 
