@@ -121,3 +121,9 @@ test "a name is kept whole or refused, however its statement is laid out" {
 
   expect design.loads.keys() + design.washouts.keys() == [name]
 }
+
+test "portions whose names look the same aren't checked apart" {
+  (name, twin) = each(("\u{e9}rosion", "e\u{301}rosion"), ("flood", "flood\u{a0}"))
+  portions = "washout {name} 0,0 1,0 1,6 0,6\nwashout {twin} 1,0 2,0 2,6 1,6"
+  expect complaint(square + portions).starts_with("line 3: ")
+}
