@@ -127,3 +127,26 @@ test "portions whose names look the same aren't checked apart" {
   portions = "washout {name} 0,0 1,0 1,6 0,6\nwashout {twin} 1,0 2,0 2,6 1,6"
   expect complaint(square + portions).starts_with("line 3: ")
 }
+
+fn two_named(first: Str, second: Str) -> Text {
+  (keyword, corners) = each(("load", "1,1"), ("washout", "0,0 1,0 0,1"))
+  "{square}{keyword} {first} {corners}\n{keyword} {second} {corners}"
+}
+
+test "no two names in a design look the same" {
+  name = "flot-\u{1ec7}"
+  unseen = ["\u{a0}", "\u{ad}", "\u{200b}", "\u{2009}", "\u{2060}", "\u{fe0f}", "\u{feff}"]
+  twins = ["\u{fb02}ot-\u{1ec7}", "flot-e\u{323}\u{302}", "flot-e\u{302}\u{323}"].map(
+    twin => copy twin
+  ) + unseen.flat_map(mark => [mark + name, "flot-e{mark}\u{323}\u{302}", name + mark])
+  twin = twins[each(0..twins.size)]
+  expect complaint(two_named(name, twin)).starts_with("line 3: ")
+  expect complaint(two_named(twin, name)).starts_with("line 3: ")
+}
+
+test "names that look different are kept apart, as they were written" {
+  (first, second) =
+    each(("P", "p"), ("re", "re\u{301}"), ("\u{6771}", "\u{897f}"), ("a\u{200c}b", "a"))
+  design = design_of(two_named(first, second))
+  expect design.loads.keys() + design.washouts.keys() == [first, second]
+}
