@@ -24,6 +24,7 @@
 - A point in the middle of a straight side isn't a corner, and is never named.
 - A load may stand anywhere, even over a hole or outside the outline.
 - A name is one word with no comma, # or control character, so a comment after one needs a space first. No two loads have the same name.
+- Two names are refused if they differ only in unseen characters, or in how an accent, a ligature or a superscript is written.
 - Only a line feed ends a line. A comment that goes on after any other line break, such as a lone carriage return or U+2028, is refused, since what follows could look like a line of its own.
 - Loads and washouts are reported in the file's order, and tied corners by x and then y.
 - Decimals have three places, with halves rounded to even. A tiny negative number shows as -0.000.

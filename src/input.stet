@@ -18,6 +18,7 @@ type Draft {
   holes: List<(Word, Polygon)> = [],
   loads: Map<Text, Point> = Map(),
   washouts: Map<Text, List<Polygon>> = Map(),
+  names_by_look: Map<Text, Word> = Map(),
 }
 
 pub fn parse(lines: [List<u8>]) -> Design {
@@ -28,7 +29,7 @@ pub fn parse(lines: [List<u8>]) -> Design {
     fail mistake
   }
 
-  Draft { outline, holes, loads, washouts } = take draft
+  Draft { outline, holes, loads, washouts, names_by_look: _ } = take draft
   footing = build_footing(outline else fail Mistake { message: "there's no outline" }, holes)
   Design { footing, loads, washouts }
 }
@@ -42,17 +43,33 @@ fn Draft.add(edit self, statement: Statement) {
     }
     "hole" => @holes.push((keyword, parse_polygon(keyword, operands)))
     "washout" => {
-      name = statement.name()
+      name = @admit(statement.name())
       @washouts.get_or_insert(name, []).push(parse_polygon(keyword, operands[1..]))
     }
     "load" => {
-      name = statement.name()
+      name = @admit(statement.name())
       if @loads.has(name) { fail keyword.mistake("there's already a load named {name}") }
       [_, position] = operands else fail keyword.mistake("a load has a name and one position x,y")
       @loads[name] = position.point()
     }
     else => fail keyword.unexpected("outline, hole, load or washout")
   }
+}
+
+// Portions wash away together by name, so names that look the same have to be the same.
+fn Draft.admit(edit self, name: Word) -> Text {
+  first = @names_by_look.get_or_insert(look_of(name.text), name)
+  if first.text != name.text {
+    fail name.mistake("this name looks like the one on line {first.line}, but has other characters")
+  }
+
+  name.text
+}
+
+// Leaves out what can't be seen, and writes each accent and ligature in one way.
+fn look_of(name: Str) -> Text {
+  seen = unicode.split_where(name, char => char.is_space() or unicode.is_default_ignorable(char))
+  unicode.nfkc(seen.join(""))
 }
 
 // A line that begins with a letter starts a statement, and any other continues the one above. Each
@@ -104,7 +121,7 @@ fn has_line_break(comment: Str) -> Bool {
   lines[1..].any(line => not line.is_blank())
 }
 
-fn Statement.name(self) -> Text {
+fn Statement.name(self) -> Word {
   // A name has no comma, so that a missing one can't swallow the first corner.
   if @operands.first() is some(word) and not word.text.has(',') {
     // Otherwise pier#1 and pier#2 would both be read as pier.
@@ -112,7 +129,7 @@ fn Statement.name(self) -> Text {
       fail word.mistake("a name can't have a #, which starts a comment")
     }
 
-    return word.text
+    return word
   }
 
   fail @keyword.mistake("a {@keyword.text} needs a name first, with no comma in it")
