@@ -150,3 +150,12 @@ test "names that look different are kept apart, as they were written" {
   design = design_of(two_named(first, second))
   expect design.loads.keys() + design.washouts.keys() == [first, second]
 }
+
+test "a stray line isn't blamed on the load above it" {
+  expect complaint(square + "load a 1,1\n\n// The wind").starts_with("line 4: ")
+}
+
+test "holes that leave nothing are reported before a later one that sticks out" {
+  expect complaint(square + "hole 0,0 6,0 6,6 0,6\nhole 5,5 7,5 5,6")
+    == "the holes leave nothing of the footing"
+}
