@@ -62,11 +62,30 @@ expect complaint(square + "washout 0,0 1,0 1,1 0,1")
 expect complaint([0xff]) == "line 1: this isn't UTF-8 text"
 expect complaint(square + "load a{Char(0x1b)}[2J 1,1") == "line 2: this has a control character"
 
+const bad_statements: List<Text> = [
+  "laod a 1,1",
+  "load b",
+  "hole 5,5 7,5 5,6",
+  "hole 1,1 2,2",
+  "load c\u{1} 1,1",
+]
+
+// These don't begin with a letter, so they're read as a part of the statement above.
+const stray_lines: List<Text> = ["// The wind", "\u{a0}load d 1,1", "\u{feff}load d 1,1", "1,x"]
+
+const bad_lines = bad_statements + stray_lines
+
+test "a bad line is blamed, whatever good statement it follows" {
+  good = each("", "hole 1,1 2,1 1,2", "load a 1,1", "washout a 0,0 1,0 0,1")
+  bad = bad_lines[each(0..bad_lines.size)]
+  expect complaint("{square}{good}\n{bad}\nload z 1,1").starts_with("line 3: ")
+}
+
 test "of two mistakes, the earlier is reported" {
-  mistakes = ["laod a 1,1", "load b", "hole 5,5 7,5 5,6", "hole 1,1 2,2", "load c{Char(1)} 1,1"]
-  earlier = square + mistakes[each(0..5)]
-  expect complaint(earlier).starts_with("line 2: ")
-  expect complaint(earlier + "\n" + mistakes[each(0..5)]) == complaint(earlier)
+  mistakes = bad_lines + ["hole 0,0 6,0 6,6 0,6"]
+  earlier = square + mistakes[each(0..mistakes.size)]
+  later = bad_statements[each(0..bad_statements.size)]
+  expect complaint("{earlier}\n{later}") == complaint(earlier)
 }
 
 test "an unreadable line in the middle of a shape isn't taken for the shape's end" {
