@@ -28,4 +28,4 @@
 - Only a line feed ends a line. A comment that goes on after any other line break, such as a lone carriage return or U+2028, is refused, since what follows could look like a line of its own.
 - Loads and washouts are reported in the file's order, and tied corners by x and then y.
 - Decimals have three places, with halves rounded to even. A tiny negative number shows as -0.000.
-- Only the first mistake in the input is reported, and then no report is printed. A statement is judged as a whole, and a hole only once the outline has been read.
+- Only the first mistake in the input is reported, and then no report is printed. A statement is judged as a whole, with the lines under it that don't begin with a letter, and a hole only once the outline has been read.

@@ -9,17 +9,20 @@ pub type BadHoles = sticks_out(index: Int) | leave_nothing
 // Holes may overlap each other and touch the outline. One that reaches outside it is refused, since
 // that's likely to be a mistyped number.
 pub fn Footing.new(take outline: Polygon, take holes: List<Polygon>) -> Footing {
-  // One test of all the holes is much quicker than a test of each.
-  if not encloses(outline, holes) {
-    index = holes.find_where(hole => not encloses(outline, [hole])) else panic("one sticks out")
-    fail BadHoles.sticks_out(index)
-  }
-
-  if not holes.is_empty() and Region.difference([outline], holes).is_empty() {
+  inside = count_inside(outline, holes)
+  if inside > 0 and Region.difference([outline], holes[..inside]).is_empty() {
     fail BadHoles.leave_nothing
   }
 
+  if inside < holes.size { fail BadHoles.sticks_out(inside) }
   Footing { outline, holes }
+}
+
+// Counts the holes that come before the first one that sticks out.
+fn count_inside(outline: Polygon, holes: [Polygon]) -> Size {
+  // One test of all the holes is much quicker than a test of each.
+  if encloses(outline, holes) { return holes.size }
+  holes.find_where(hole => not encloses(outline, [hole])) else panic("one sticks out")
 }
 
 fn encloses(outline: Polygon, holes: [Polygon]) -> Bool {

@@ -49,8 +49,9 @@ fn Draft.add(edit self, statement: Statement) {
     "load" => {
       name = @admit(statement.name())
       if @loads.has(name) { fail keyword.mistake("there's already a load named {name}") }
-      [_, position] = operands else fail keyword.mistake("a load has a name and one position x,y")
-      @loads[name] = position.point()
+      positions = operands[1..].map(word => word.point())
+      [position] = positions else fail keyword.mistake("a load has a name and one position x,y")
+      @loads[name] = position
     }
     else => fail keyword.unexpected("outline, hole, load or washout")
   }
