@@ -13,6 +13,16 @@ test "a hole has to be within the outline" {
   expect square_with(["1,1 2,1 1,2", each("5,5 7,5 5,6", "7,7 8,7 8,8")]) fails :sticks_out(1)
 }
 
+test "of any number of holes, the first that sticks out is named" (strays: List<Bool>) {
+  holes = strays.map(is_stray => if is_stray { "5,5 7,5 5,6" } else { "1,1 2,1 1,2" })
+  _ = square_with(holes) catch problem {
+    expect problem is :sticks_out(index) and strays.find(true) == index
+    return
+  }
+
+  expect not strays.has(true)
+}
+
 test "a hole can't bridge a notch, even with all its corners inside" {
   expect Footing(shape("0,0 6,0 6,2 2,2 2,6 0,6"), [shape("1,1 5,1 1,5")]) fails :sticks_out(0)
 }

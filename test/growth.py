@@ -26,9 +26,11 @@ def check_refusals():
     accepted, usual = run(outline + holes)
     assert accepted.returncode == 0, accepted.stderr
 
-    refused, seconds = run(outline + holes + ["hole 0,0 90000,0 0,10"])
-    assert refused.stderr == "footing: line 402: the hole reaches outside the outline\n"
-    assert seconds < 15 * usual, f"refused in {seconds:.1f} s, but reported in {usual:.1f} s"
+    stray = "hole 0,0 90000,0 0,10"
+    for at, mistake in (0, stray), (400, "hole 0,0 2,2 2,0 0,2"), (400, "laod a 1,1"), (400, stray):
+        refused, seconds = run(outline + holes[:at] + [mistake] + holes[at:])
+        assert refused.stderr.startswith(f"footing: line {at + 2}: "), refused.stderr
+        assert seconds < 15 * usual, f"refused in {seconds:.1f} s, but reported in {usual:.1f} s"
 
 
 check_refusals()
