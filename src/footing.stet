@@ -20,9 +20,16 @@ pub fn Footing.new(take outline: Polygon, take holes: List<Polygon>) -> Footing 
 
 // Counts the holes that come before the first one that sticks out.
 fn count_inside(outline: Polygon, holes: [Polygon]) -> Size {
-  // One test of all the holes is much quicker than a test of each.
   if encloses(outline, holes) { return holes.size }
-  holes.find_where(hole => not encloses(outline, [hole])) else panic("one sticks out")
+
+  // Each test walks the whole outline, so halving is much quicker than trying each hole.
+  var inside: Size = 0, end = holes.size
+  while end - inside > 1 {
+    middle = (inside + end) / 2
+    if encloses(outline, holes[inside..middle]) { inside = middle } else { end = middle }
+  }
+
+  inside
 }
 
 fn encloses(outline: Polygon, holes: [Polygon]) -> Bool {
