@@ -1,7 +1,8 @@
 #!/usr/bin/env python3
-"""Checks that no part of a run costs far more than it should, by timing it against a plainer run."""
+"""Checks that no part of a run costs far more than it should, by timing a plainer run too."""
 import math
 import os
+import random
 import resource
 import subprocess
 
@@ -33,4 +34,24 @@ def check_refusals():
         assert seconds < 15 * usual, f"refused in {seconds:.1f} s, but reported in {usual:.1f} s"
 
 
+def channels(count):
+    """Returns a pad that's cut both ways by slanting wedges, which gives very long fractions."""
+    lines = ["outline 0,0 10000,0 10000,10000 0,10000"]
+    for i in range(count):
+        a, b, c = (10000 * i // count + at + random.randint(-20, 20) for at in (300, 360, 330))
+        lines.append(f"washout flood {a},-100 {b},-100 {c},10100")
+        lines.append(f"washout flood -100,{c} 10100,{a + 7} 10100,{b + 9}")
+    return lines
+
+
+def check_loads(ground):
+    unloaded, usual = run(ground)
+    assert unloaded.returncode == 0, unloaded.stderr
+    loaded, seconds = run(ground + [f"load case-{i} 9000,{i}" for i in range(5)])
+    assert loaded.stdout.endswith("10 load checks, 10 failed\n"), loaded.stderr
+    assert seconds < 25 * usual, f"took {seconds:.1f} s, but {usual:.1f} s with no loads"
+
+
+random.seed(1)
 check_refusals()
+check_loads(channels(18))
