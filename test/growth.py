@@ -54,4 +54,6 @@ def check_loads(ground):
 
 random.seed(1)
 check_refusals()
+check_loads([f"outline {circle(600, 8000)}", f"washout flood {circle(401, 7999.9)}"])
+check_loads([f"outline {circle(600, 8000)}", f"washout flood {circle(7, 8500)}"])
 check_loads(channels(18))
