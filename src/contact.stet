@@ -2,7 +2,8 @@
 import ./fraction { Fraction }
 import ./geometry { Point, are_in_order, turn }
 import ./pressure {
-  Pressure, can_bear_loads, center_presses_evenly, is_solid, plane_under, presses,
+  Pressure, can_bear_loads, center_presses_evenly, heights_keep_order, is_solid, plane_under,
+  presses,
 }
 import ./region { Region }
 import ./section { Section }
@@ -71,45 +72,61 @@ pub fn Contact.check(self, load: Point) -> Verdict {
   spec pressure = Pressure.under(@section, load)
 
   // A load passes exactly when no corner has negative pressure.
-  claim result.passes() == every corner in @corners { not pressure.at(corner).is_negative() }
+  claim result.passes() == every corner in @corners { not pressure.ratio_at(corner).is_negative() }
   claim result.passes() == @carries(load)
 
   // The pressure that's reported is some corner's, and no corner has less.
-  claim any corner in @corners { pressure.at(corner) == result.least_pressure }
-  claim every corner in @corners { result.least_pressure.is_at_most(pressure.at(corner)) }
+  claim any corner in @corners { pressure.ratio_at(corner) == result.least_pressure.ratio() }
+  claim every corner in @corners {
+    result.least_pressure.ratio().is_at_most(pressure.ratio_at(corner))
+  }
 
   // A corner that's named really lifts, and has that least pressure.
   claim every named in result.lifting_most {
     @corners.has(named)
-      and pressure.at(named).is_negative()
-      and pressure.at(named).is_at_most(result.least_pressure)
+      and pressure.ratio_at(named).is_negative()
+      and pressure.ratio_at(named).is_at_most(result.least_pressure.ratio())
   }
 
   // A failure leaves out no corner that ties.
   claim every corner in @corners {
-    if not result.passes() and pressure.at(corner).is_at_most(result.least_pressure) {
+    if not result.passes() and pressure.ratio_at(corner).is_at_most(result.least_pressure.ratio()) {
       result.lifting_most.has(corner)
     }
   }
 
   plane = Pressure.under(@section, load)
-  pressures = @corners.map(corner => plane.at(corner))
-  least_pressure = fraction.least(pressures)
+  heights = @corners.map(corner => plane.height_at(corner))
+  lowest = fraction.find_least(heights)
+  least_pressure = plane.at(@corners[lowest])
+  spec least = plane.ratio_at(@corners[lowest])
+  prove every at in 0..@corners.size {
+    here = plane.ratio_at(@corners[at])
+    least.is_at_most(here)
+      and heights[at].is_at_most(heights[lowest]) == here.is_at_most(least)
+      and (if here.is_at_most(least) or here.is_negative() {
+        here.is_negative() == least.is_negative()
+      })
+  } by {
+    heights_keep_order(plane, @corners[lowest], @corners[at], heights[lowest], heights[at])
+    heights_keep_order(plane, @corners[at], @corners[lowest], heights[at], heights[lowest])
+  }
+
   if not least_pressure.is_negative() { return Verdict { least_pressure, lifting_most: [] } }
 
   var lifting_most = List<Point>()
   for at, corner in @corners {
     invariant every named in lifting_most {
       any i in 0..at {
-        @corners[i] == named and pressures[i].is_at_most(least_pressure)
+        @corners[i] == named and heights[i].is_at_most(heights[lowest])
       }
     }
 
     invariant every i in 0..at {
-      if pressures[i].is_at_most(least_pressure) { lifting_most.has(@corners[i]) }
+      if heights[i].is_at_most(heights[lowest]) { lifting_most.has(@corners[i]) }
     }
 
-    if pressures[at].compare(least_pressure) == 0 { lifting_most.push(corner) }
+    if heights[at].compare(heights[lowest]) == 0 { lifting_most.push(corner) }
   }
 
   Verdict { least_pressure, lifting_most }

@@ -33,23 +33,18 @@ pub fn Fraction.compare(self, other: Fraction) -> Int {
   @numerator.mul(other.denominator).compare(other.numerator.mul(@denominator))
 }
 
-pub fn least(fractions: [Fraction]) -> Fraction {
+pub fn find_least(fractions: [Fraction]) -> Size {
   require fractions.size > 0
 
-  claim fractions.has(result)
-  claim every other in fractions { result.is_at_most(other) }
+  claim result < fractions.size
+  claim every other in fractions { fractions[result].is_at_most(other) }
 
-  var best = 0
+  var best: Size = 0
   for at, candidate in fractions {
     if candidate.compare(fractions[best]) < 0 { best = at }
   }
 
-  fractions[best]
-}
-
-pub proof fn order_keeps_signs(a: Fraction, b: Fraction) {
-  about a.is_at_most(b)
-  claim if a.is_at_most(b) and b.numerator.value() < 0 { a.numerator.value() < 0 }
+  best
 }
 
 // Divides a number by one of its factors.

@@ -2,6 +2,7 @@
 import big { Integer }
 import ./fraction { Fraction }
 import ./geometry { Point }
+import ./ratio { Ratio }
 import ./section { Section }
 import ./vector { Vector, volume }
 
@@ -14,6 +15,13 @@ pub data Pressure { a: Integer, b: Integer, c: Integer, denominator: Integer }
 // The integral of the pressure's numerator times some f, given the integrals of x f, y f and f.
 pub spec fn Pressure.weighted(self, x: Integer, y: Integer, one: Integer) -> Int {
   @a.value() * x.value() + @b.value() * y.value() + @c.value() * one.value()
+}
+
+pub spec fn Pressure.ratio_at(self, point: Point) -> Ratio {
+  Ratio {
+    above: @weighted(point.x, point.y, point.scale),
+    below: @denominator.value() * point.scale.value(),
+  }
 }
 
 // The pressure averages 1, and has the same moments about both axes as the load.
@@ -115,12 +123,38 @@ fn determinant(u: Column, v: Column, w: Column) -> Integer {
 }
 
 pub fn Pressure.at(self, point: Point) -> Fraction {
-  claim result.numerator.value() == @weighted(point.x, point.y, point.scale)
-  claim result.denominator.value() == @denominator.value() * point.scale.value()
+  claim result.ratio() == @ratio_at(point)
+
+  Fraction { numerator: @height_at(point).numerator, denominator: @denominator.mul(point.scale) }
+}
+
+// The pressure times the plane's denominator. That can have thousands of digits, so these are far
+// quicker to compare than pressures, and are in the same order.
+pub fn Pressure.height_at(self, point: Point) -> Fraction {
+  claim @has_height(point, result)
 
   Fraction {
     numerator: @a.mul(point.x).add(@b.mul(point.y)).add(@c.mul(point.scale)),
-    denominator: @denominator.mul(point.scale),
+    denominator: point.scale,
+  }
+}
+
+pub spec fn Pressure.has_height(self, point: Point, height: Fraction) -> Bool {
+  height.ratio() == Ratio { above: @ratio_at(point).above, below: point.scale.value() }
+}
+
+pub proof fn heights_keep_order(
+  plane: Pressure,
+  a: Point,
+  b: Point,
+  at_a: Fraction,
+  at_b: Fraction,
+) {
+  require plane.has_height(a, at_a), plane.has_height(b, at_b)
+
+  claim at_a.is_at_most(at_b) == plane.ratio_at(a).is_at_most(plane.ratio_at(b))
+  claim if at_a.is_at_most(at_b) and plane.ratio_at(b).is_negative() {
+    plane.ratio_at(a).is_negative()
   }
 }
 

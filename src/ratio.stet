@@ -6,6 +6,12 @@ pub spec fn Ratio.equals(self, other: Ratio) -> Bool {
   @below != 0 and other.below != 0 and @above * other.below == other.above * @below
 }
 
+pub spec fn Ratio.is_negative(self) -> Bool { @below > 0 and @above < 0 }
+
+pub spec fn Ratio.is_at_most(self, other: Ratio) -> Bool {
+  @below > 0 and other.below > 0 and @above * other.below <= other.above * @below
+}
+
 pub spec fn Ratio.plus(self, other: Ratio) -> Ratio {
   Ratio { above: @above * other.below + other.above * @below, below: @below * other.below }
 }
