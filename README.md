@@ -8,7 +8,7 @@ Build it with `stet build`, which writes tmp/main.
     tmp/main --rounded examples/pier.txt    # decimals only
     tmp/main - < examples/pier.txt
 
-It exits with 0 if every load passes, 1 if any fails, 2 if the input is wrong, and 3 if the report couldn't be written. A closed pipe, as after `| head`, ends it quietly by the usual signal.
+It exits with 0 if every load passes, 1 if any fails, 2 if the input is wrong, and 3 if the report couldn't be written. A closed pipe, as after `| head`, gives 3 with no message.
 
 ## The input
 

@@ -19,7 +19,8 @@ const output_lost = 3
 //     load NAME X,Y
 //     washout NAME X,Y X,Y X,Y ...
 //
-// Exits with 0 if every load passes, 1 if any fails, and 2 if the input is wrong.
+// Exits with 0 if every load passes, 1 if any fails, 2 if the input is wrong, and 3 if the report
+// couldn't be written.
 data Options {
   file: cli.FileOrDash,  // the footing's description, or - for standard input
   rounded: Bool,         // print only decimals, and leave out the exact fractions
@@ -36,7 +37,7 @@ fn read_lines(file: cli.FileOrDash) -> List<List<u8>> {
 fn main() -> u8 {
   // Input that's unreadable or wrong exits with 2, and prints no report.
   claim not (read_lines failed or input.parse failed)
-    or (result == 2 and io.with_stdout never called)
+    or (result == 2 and io.write_stdout never called)
 
   // Otherwise it prints just that design's report, and exits with 1 if any load failed or 0 if none
   // did, unless the output was lost.
@@ -44,7 +45,7 @@ fn main() -> u8 {
   claim cli.read<Options> failed
     or read_lines failed
     or input.parse failed
-    or (result == 3 and io.with_stdout failed)
+    or (result == 3 and io.write_stdout failed)
     or any Report.of(_, _) returned report {
       result == Int(report.failures > 0) and io.printed() == report.text.bytes
     }
@@ -56,7 +57,8 @@ fn main() -> u8 {
   }
 
   results = Report.of(design, Style { rounded_only: options.rounded })
-  io.with_stdout(add => add(results.text)) catch e {
+  io.write_stdout(results.text) catch e {
+    if e.reason is :closed { return output_lost }  // The reader chose to stop, as `head` does.
     return io.report(output_lost, "footing: the report is incomplete: {e}")
   }
 
