@@ -87,6 +87,8 @@ pub fn Point.coordinates(self) -> (Fraction, Fraction) {
 }
 
 pub fn Point.exact(self) -> Text {
+  claim result == "(" + @coordinates().0.exact().bytes + ", " + @coordinates().1.exact() + ")"
+
   (x, y) = @coordinates()
   "({x.exact()}, {y.exact()})"
 }

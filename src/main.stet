@@ -41,7 +41,12 @@ fn main() -> u8 {
 
   // Otherwise it prints just that design's report, and exits with 1 if any load failed or 0 if none
   // did, unless the output was lost.
-  claim before Report.of(design, _) { input.parse returned design }
+  claim before input.parse(lines) { read_lines returned lines }
+  claim before Report.of(design, style) {
+    input.parse returned design
+      and any cli.read<Options>(_) returned options { style.rounded_only == options.rounded }
+  }
+
   claim cli.read<Options> failed
     or read_lines failed
     or input.parse failed

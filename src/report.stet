@@ -101,9 +101,15 @@ fn check_case(title: Str, ground: Contact?, loads: Map<Text, Point>, style: Styl
 }
 
 fn describe_ground(ground: Contact?, style: Style) -> Text {
-  // It ends with the kern of the same ground that the loads are checked on.
+  // Each property has its own label, and is of the same ground that the loads are checked on.
   claim if ground is some(contact) {
-    result.ends_with(style.point_rows("kern (mm)", kern.corners(contact)))
+    result
+      == style.number_row("area (mm^2)", contact.section.area()).bytes
+        + style.point_rows("center (mm)", [contact.section.center()])
+        + style.number_row("Ixx (mm^4)", contact.section.ixx())
+        + style.number_row("Iyy (mm^4)", contact.section.iyy())
+        + style.number_row("Ixy (mm^4)", contact.section.ixy())
+        + style.point_rows("kern (mm)", kern.corners(contact))
   }
 
   contact = ground else return "  no ground is left under the footing\n"
@@ -124,9 +130,12 @@ fn check_load(ground: Contact?, name: Str, position: Point, style: Style) -> Rep
     "  load " + name.bytes + " at " + style.place(position) + " " + word + "\n"
   )
 
-  // It ends with the corners that the verdict names.
+  // It ends with the verdict's least pressure, and the corners that it names.
   claim if ground is some(contact) {
-    result.text.ends_with(style.point_rows("  lifts most at", contact.check(position).lifting_most))
+    result.text.ends_with(
+      style.number_row("  least pressure", contact.check(position).least_pressure).bytes
+        + style.point_rows("  lifts most at", contact.check(position).lifting_most)
+    )
   }
 
   verdict = ground.map(contact => contact.check(position))
