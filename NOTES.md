@@ -6,6 +6,9 @@
 - **What if a washout leaves no ground at all?** Every load fails. That's the one failure that names no corner, since none is left.
 - **Do washouts add up?** No. Each is checked by itself, against the whole footing. Portions that are given the same name wash away together.
 - **How heavy is a load?** The spec gives only positions, and the weight doesn't change whether a corner lifts. So each load is the resultant of all the downward forces, the footing's own weight included, and pressures are multiples of the average pressure.
+- **Should a file with no loads succeed?** It does, with exit code 0 and "0 load checks", so that the properties can be had alone. Refusing it would protect a script whose loads went missing.
+- **Should `Flood` and `flood` be one washout?** They're two, as are names that use look-alike letters from different alphabets. Each gets its own block. They could be refused instead.
+- **Should a comment or a blank line end a shape?** Neither does, so that a long one can be annotated. But if only a shape's first line is commented out, its other corners join the shape above, with no warning if that's still a valid one.
 
 ## Rules that must always hold
 1. A load passes exactly when no corner has negative pressure.
@@ -21,7 +24,7 @@
 - Holes may overlap and touch the outline. A hole that reaches outside it is refused, and so are holes that leave nothing.
 - A washout that misses the footing is allowed, and changes nothing.
 - The footing stays one rigid body, even where its support is in several pieces.
-- A point in the middle of a straight side isn't a corner, and is never named.
+- A point in the middle of a straight side isn't a corner, and is never named, unless the corner of a hole or a washout touches it there from inside.
 - A load may stand anywhere, even over a hole or outside the outline.
 - A name is one word with no comma, # or control character, so a comment after one needs a space first. No two loads have the same name.
 - Two names are refused if they differ only in unseen characters, or in how an accent, a ligature or a superscript is written.

@@ -55,7 +55,7 @@ Ixx, Iyy and Ixy are the integrals of y², x² and xy, measured from the center.
 
 ## What's proved, and what's tested
 
-The proofs cover every run that finishes. They don't say that a run will finish, and they rely on the library's arithmetic. They stop at three places: reading the text, cutting holes and washouts out of the outline, and laying out the rows.
+The proofs cover every run that finishes. They don't say that a run will finish, and they rely on the library's arithmetic. They stop at three places: reading the text, cutting holes and washouts out of the outline, and rounding and laying out the rows.
 
 **Proved of each shape,** given the corners that were read:
 - It's accepted exactly when it has at least three corners, repeats none, and doesn't touch or cross itself. It's then kept with the sides that were listed.
@@ -71,9 +71,9 @@ The proofs cover every run that finishes. They don't say that a run will finish,
 
 **Proved of the report,** given the footing, loads and washouts that were read:
 - It has a block for full support and for each washout, and each block has every load, in order.
-- A load's line says "passes" or "FAILS" as its verdict does, and "FAILS" if no ground is left. The rows for the kern and for the corners that lift are made from the kern and the verdict above.
+- A load's line says "passes" or "FAILS" as its verdict does, and "FAILS" if no ground is left.
+- The area, center, second moments, kern, least pressure and lifting corners above are each given to the rows with the right label. Unless you ask for `--rounded`, the exact form of every one appears in its rows, with x before y, and has the value that was computed.
 - The last line gives the number of checks and of failures. The exit code is 1 if any failed and 0 if none did, unless the output was lost, which gives 3. Input that's refused gives 2, and no report.
-- A number's exact form has the same value as the number that was computed.
 
 **Checked on every run,** and not proved. The proofs above rest on these, and the program panics, with exit code 101 and no report, if one is false. No known input does that.
 - The edges that were found join up, with no loose end.
@@ -82,13 +82,14 @@ The proofs cover every run that finishes. They don't say that a run will finish,
 - A sort left its points in order, and reducing a fraction left no remainder.
 
 **Only tested:**
-- Finding the edges that holes and washouts leave, which includes storing each shape counterclockwise, and refusing holes that stick out or leave nothing.
+- Finding the edges that holes and washouts leave, which includes cutting out the right shapes, storing each shape counterclockwise, and refusing holes that stick out or leave nothing.
 - That each of the kern's listed corners is a real one, and that they go around it once.
 - Reading the file, and which mistake or flaw is named.
-- Lowest terms, rounding, and the labels and layout of the rows.
+- Lowest terms, on which telling two points apart relies too, and rounding.
+- That the rows show their labels, keep their order and hold nothing more.
 
 test/reference.py compares the whole report, byte for byte, with an independent model's on 300 random footings. Each has several loads, many on or just past the kern's edge, and up to three washouts, with its numbers written in every form that the input allows. The tests in src/ add textbook shapes and generated ones.
 
 ## Speed
 
-There's no limit on sizes. The time grows with the square of the number of corners. A round footing with one washout took half a second with 2,000 corners, and 45 seconds with 15,000. A million loads on 36 corners took 12 seconds and 360 MB.
+There's no limit on sizes. Each support takes a time that grows with the square of the number of corners, and faster if many slanting sides cross, since the fractions then get very long. A round footing with one washout took about a second with 2,000 corners, and 45 seconds with 15,000. With 600 corners, 200 separate washouts took 9 seconds. A million loads on 36 corners took 18 seconds and 360 MB.

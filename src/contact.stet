@@ -116,6 +116,7 @@ pub fn Contact.check(self, load: Point) -> Verdict {
 
   var lifting_most = List<Point>()
   for at, corner in @corners {
+    // So far, just the corners that tie with the lowest have been named.
     invariant every named in lifting_most {
       any i in 0..at {
         @corners[i] == named and heights[i].is_at_most(heights[lowest])
