@@ -1,18 +1,12 @@
 # Notes
 
 ## Open questions about the spec
-- **Which corners count after a washout?** Those of the area that still touches the ground, including the new ones that the washout cuts. A corner of the footing that hangs over the gap has no pressure, so it isn't checked.
-- **What if several corners would lift equally?** All of them are named, so that the answer doesn't depend on how the corners were listed.
-- **What if a washout leaves no ground at all?** Every load fails. That's the one failure that names no corner, since none is left.
-- **Do washouts add up?** No. Each is checked by itself, against the whole footing. Portions that are given the same name wash away together.
-- **How heavy is a load?** The spec gives only positions, and the weight doesn't change whether a corner lifts. So each load is the resultant of all the downward forces, the footing's own weight included, and pressures are multiples of the average pressure.
-- **Should a file with no loads succeed?** It does, with exit code 0 and "0 load checks", so that the properties can be had alone. Refusing it would protect a script whose loads went missing.
 - **Should `Flood` and `flood` be one washout?** They're two, as are names that use look-alike letters from different alphabets. Each gets its own block. They could be refused instead.
 - **Should a comment or a blank line end a shape?** Neither does, so that a long one can be annotated. But if only a shape's first line is commented out, its other corners join the shape above, with no warning if that's still a valid one.
 
 ## Rules that must always hold
 1. A load passes exactly when no corner has negative pressure.
-2. A failure names the corner that would lift the most.
+2. A failure names the corner that would lift the most, if any ground is left.
 3. The ground's pressure balances the load, in force and in both moments.
 4. The area, center, second moments and kern are exact. Nothing is rounded before it's printed.
 5. No result depends on which corner is listed first, or on which way round the corners go.
@@ -20,6 +14,12 @@
 7. Ground under a hole or a washout carries nothing, and is taken away only once where they overlap.
 
 ## Other rules
+- After a washout, the corners that count are those of the ground that's left, including the new ones that the washout cuts. A corner of the footing that hangs over the gap has no pressure, so it isn't checked.
+- Corners that would lift equally are all named.
+- Where no ground is left, every load fails and no corner is named.
+- Washouts are checked one at a time, each against the whole footing, unless they share a name. Then they wash away together.
+- A `load` is the position of the resultant of all the downward forces, with the footing's own weight in it.
+- A file with no loads succeeds, with exit code 0 and "0 load checks", so that the properties can be had alone.
 - A shape that crosses or touches itself, or lists a corner twice, is refused. It may end by repeating its first corner. If it has several flaws, the same one is named however it's listed.
 - Holes may overlap and touch the outline. A hole that reaches outside it is refused, and so are holes that leave nothing.
 - A washout that misses the footing is allowed, and changes nothing.
