@@ -124,3 +124,64 @@ test "the README's example gives the verdicts that it shows" with scenarios {
     expect run.exit_code == 1 and run.stdout.ends_with(ending)
   })
 }
+
+fn refusal(message: Str) -> CommandResult {
+  CommandResult { exit_code: 2, stderr: "footing: {message}\n" }
+}
+
+const pad = "outline 0,0 6000,0 6000,4000 0,4000\n"
+
+test "a shape that's half commented out doesn't join the one above" with scenarios {
+  (design, line) = each(
+    (pad + "# washout scour\n  -1000,5000 -3000,5000 -3000,-1000\nload wind 1800,2000\n", 3),
+    (
+      pad
+        + "load wind 2700,1700\nwashout a\n  0,500 0,0 2500,0 2500,500\n"
+        + "#washout b\n  6000,3000 6000,4000 3500,4000 3500,3000\n",
+      6,
+    ),
+    ("outline 0,0 6000,0\n  # the far side\n\n  6000,4000 0,4000\nload wind 3000,2000\n", 4),
+  )
+  with_tool(() => {
+    expect run_command("--rounded -", input: design)
+      == refusal("line {line}: a statement can't go on after a comment line")
+  })
+}
+
+test "a shape may be annotated, and one that's all commented out is left out" with scenarios {
+  design = """
+    # A pier.
+    outline  # in plan
+      0,0 6000,0  # the near side
+
+      6000,4000 0,4000
+    # washout scour
+    #   -1000,5000 -3000,5000 -3000,-1000
+    load wind 1800,2000
+    # The end.
+
+    """
+  expected = """
+    Full support
+      area (mm^2)       24000000
+      center (mm)       (3000, 2000)
+      Ixx (mm^4)        32000000000000
+      Iyy (mm^4)        72000000000000
+      Ixy (mm^4)        0
+      kern (mm)         (2000, 2000)
+                        (3000, 1333.333)
+                        (4000, 2000)
+                        (3000, 2666.667)
+      load wind at (1800, 2000) FAILS
+        least pressure  -0.200
+        lifts most at   (6000, 0)
+                        (6000, 4000)
+
+    1 load check, 1 failed
+
+    """
+  with_tool(() => {
+    expect run_command("--rounded -", input: design)
+      == CommandResult { exit_code: 1, stdout: expected }
+  })
+}
