@@ -178,3 +178,54 @@ test "holes that leave nothing are reported before a later one that sticks out" 
   expect complaint(square + "hole 0,0 6,0 6,6 0,6\nhole 5,5 7,5 5,6")
     == "the holes leave nothing of the footing"
 }
+
+// Any of these shapes is still a valid one with the last corners of a later one added to it.
+const joinable: List<Text> = [
+  "outline 0,0 60,0 60,60 0,60",
+  "hole 10,10 50,10 50,50 10,50",
+  "washout a 9,9 51,9 9,51",
+  "washout b 20,40 8,30 7,20",
+  "hole 15,25 4,18 3,15",
+  "load c 2,12",
+]
+
+test "commenting out a statement's first line changes no other statement" {
+  var others = joinable
+  words = others.remove(each(0..joinable.size)).words().list()
+  at = each(0..=others.size)
+  kept = each(1..=words.size)
+  (first_line, rest) = (words[..kept].join(" "), words[kept..].join(" "))
+  (mark, gap) = each(("#", "\n"), (" \t# ", "\n\n  "), ("## ", " # a remark\r\n \r\n\t"))
+
+  var statements = copy others
+  statements.insert(at, "{mark}{first_line}{gap}{rest}")
+  design = design_of(statements.join("\n")) catch _ {
+    expect not rest.is_empty() or words[0] == "outline"
+    return
+  }
+
+  expect design == design_of(others.join("\n"))
+}
+
+fn goes_on_at(line: Int) -> Text { "line {line}: a statement can't go on after a comment line" }
+
+test "a comment line may come before a statement, and before no other word" {
+  // Cut short, these shapes are flat, cross themselves, stick out or leave nothing.
+  text = """
+    outline 0,0 3,0 6,0 6,6 4,6 4,2 2,2 2,6 0,6
+    hole 1,3 1,1 5,1 5,3 4.5,1.5 1.5,1.5
+    hole 4,2 2,2 2,6 0,6 0,0 6,0 6,6 4,6 5,3
+    washout 1 0,0 1,0 0,1 0,0
+    load 2 3,1
+    """
+  var lines = text.words().map(word => copy word)
+  at = each(0..lines.size)
+  is_keyword = lines[at][0].is_letter()
+  remark = each("#", "\t # 1,1", "#load d 1,1\n", "# One\n \n# Two")
+  lines.insert(at, remark)
+  if is_keyword {
+    expect design_of(lines.join("\n")) == design_of(text)
+  } else {
+    expect complaint(lines.join("\n")) == goes_on_at(at + 2 + remark.count("\n"))
+  }
+}
