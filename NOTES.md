@@ -2,7 +2,6 @@
 
 ## Open questions about the spec
 - **Should `Flood` and `flood` be one washout?** They're two, as are names that use look-alike letters from different alphabets. Each gets its own block. They could be refused instead.
-- **Should a comment or a blank line end a shape?** Neither does, so that a long one can be annotated. But if only a shape's first line is commented out, its other corners join the shape above, with no warning if that's still a valid one.
 
 ## Rules that must always hold
 1. A load passes exactly when no corner has negative pressure.
@@ -12,6 +11,7 @@
 5. No result depends on which corner is listed first, or on which way round the corners go.
 6. A load inside the kern or on its edge passes, and one outside it fails.
 7. Ground under a hole or a washout carries nothing, and is taken away only once where they overlap.
+8. Commenting out a statement's first line never changes another statement: either the file is refused, or that one statement is left out.
 
 ## Other rules
 - After a washout, the corners that count are those of the ground that's left, including the new ones that the washout cuts. A corner of the footing that hangs over the gap has no pressure, so it isn't checked.
@@ -32,3 +32,4 @@
 - Loads and washouts are reported in the file's order, and tied corners by x and then y.
 - Decimals have three places, with halves rounded to even. A tiny negative number shows as -0.000.
 - Only the first mistake in the input is reported, and then no report is printed. A statement is judged as a whole, with the lines under it that don't begin with a letter, and a hole only once the outline has been read.
+- If a statement tries to go on after a comment line, a wrong word above the comment is the first mistake. Its shape and its number of positions aren't judged, since the file can't show where it was meant to end.

@@ -25,6 +25,7 @@ It exits with 0 if every load passes, 1 if any fails, 2 if the input is wrong, a
 - A position is `x,y` in millimeters, with no spaces or thousands separators. A number may be whole, a decimal or a fraction: `1200`, `-12.5`, `4000/3`.
 - A `#` starts a comment, which runs to the end of the line.
 - There's one outline, and any number of holes, loads and washouts. A shape lists its corners in order, either way round, and may go on over several lines.
+- A statement can't go on after a line that holds only a comment, and the first line that tries to is refused. So to switch a shape off, comment out every line of it. To annotate a long one, use blank lines, or comments after its corners. This can't catch a shape's first line being deleted outright: its other lines then still join the shape above.
 - A load is where the resultant of all the downward forces stands, the footing's own weight included.
 - A washout may reach outside the footing, overlap a hole or cut the support in two. Each is checked by itself, but those with the same name wash away together.
 

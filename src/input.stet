@@ -10,7 +10,9 @@ pub data Design { footing: Footing, loads: Map<Text, Point>, washouts: Map<Text,
 pub data Mistake { message: Text }
 
 type Word { text: Text, line: Int, touches_comment: Bool = false }
-type Statement { keyword: Word, operands: List<Word> }
+
+// If it tries to go on after a comment line, its operands stop there, and `overrun` says so.
+type Statement { keyword: Word, operands: List<Word>, overrun: Mistake? = none }
 
 // What has been read so far. Each hole keeps its keyword, for the line number.
 type Draft {
@@ -35,21 +37,21 @@ pub fn parse(lines: [List<u8>]) -> Design {
 }
 
 fn Draft.add(edit self, statement: Statement) {
-  Statement { keyword, operands } = statement
+  keyword = statement.keyword
   match keyword.text {
     "outline" => {
       if @outline is not none { fail keyword.mistake("there's already an outline") }
-      @outline = parse_polygon(keyword, operands)
+      @outline = parse_polygon(keyword, statement.points())
     }
-    "hole" => @holes.push((keyword, parse_polygon(keyword, operands)))
+    "hole" => @holes.push((keyword, parse_polygon(keyword, statement.points())))
     "washout" => {
       name = @admit(statement.name())
-      @washouts.get_or_insert(name, []).push(parse_polygon(keyword, operands[1..]))
+      @washouts.get_or_insert(name, []).push(parse_polygon(keyword, statement.points(skip: 1)))
     }
     "load" => {
       name = @admit(statement.name())
       if @loads.has(name) { fail keyword.mistake("there's already a load named {name}") }
-      positions = operands[1..].map(word => word.point())
+      positions = statement.points(skip: 1)
       [position] = positions else fail keyword.mistake("a load has a name and one position x,y")
       @loads[name] = position
     }
@@ -76,11 +78,19 @@ fn look_of(name: Str) -> Text {
 // A line that begins with a letter starts a statement, and any other continues the one above. Each
 // statement is handled before the next is read, so that mistakes are found in order.
 fn each_statement(lines: [List<u8>], handle: fn(Statement) fails Mistake) {
-  var pending: Statement? = none
+  var pending: Statement? = none, follows_comment = false
   for at, line in lines {
-    starts_anew = line.trim_start().first() is some(byte) and byte.is_letter()
-    if starts_anew and pending.take() is some(finished) { handle(finished) }
+    lead = line.trim_start().first() else continue
+    if lead.is_letter() {
+      if pending.take() is some(finished) { handle(finished) }
+    } else if follows_comment and lead != '#' {
+      // The comment may have been this line's statement, so it mustn't join the one above.
+      overrun = mistake_on(at + 1, "a statement can't go on after a comment line")
+      if pending is some(unfinished) { handle(Statement { ..unfinished, overrun }) }
+      fail overrun
+    }
 
+    follows_comment = holds_only_comment(line)
     words = split_words(line, at + 1)
     first = words.first() else continue
     if edit pending is some(statement) {
@@ -91,6 +101,11 @@ fn each_statement(lines: [List<u8>], handle: fn(Statement) fails Mistake) {
   }
 
   if pending is some(finished) { handle(finished) }
+}
+
+fn holds_only_comment(line: [u8]) -> Bool {
+  (before_comment, comment) = line.cut('#')
+  comment is not none and before_comment.utf8_lossy().is_blank()
 }
 
 // Words are printed in the report and in messages, so none may hold a control character.
@@ -123,6 +138,8 @@ fn has_line_break(comment: Str) -> Bool {
 }
 
 fn Statement.name(self) -> Word {
+  if @operands.is_empty() and @overrun is some(mistake) { fail mistake }
+
   // A name has no comma, so that a missing one can't swallow the first corner.
   if @operands.first() is some(word) and not word.text.has(',') {
     // Otherwise pier#1 and pier#2 would both be read as pier.
@@ -136,13 +153,18 @@ fn Statement.name(self) -> Word {
   fail @keyword.mistake("a {@keyword.text} needs a name first, with no comma in it")
 }
 
+// A bad word is an earlier mistake than an overrun, but a part of a shape can't be judged.
+fn Statement.points(self, skip: Size = 0) -> List<Point> {
+  points = @operands[skip..].map(word => word.point())
+  if @overrun is some(mistake) { fail mistake }
+  points
+}
+
 fn Word.point(self) -> Point {
   Point.parse(@text) else fail @unexpected("a point such as 1200,-350.5")
 }
 
-fn parse_polygon(keyword: Word, corners: [Word]) -> Polygon {
-  var points = corners.map(corner => corner.point())
-
+fn parse_polygon(keyword: Word, take points: List<Point>) -> Polygon {
   // Drawing programs often close a shape by repeating its first corner.
   if points is [first, .., last] and first == last { _ = points.pop() }
   Polygon.of(points) catch flaw { fail keyword.mistake("the {keyword.text} {describe(flaw)}") }

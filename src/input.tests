@@ -16,8 +16,8 @@ test "statements come in any order, and may have comments and run over several l
     washout flood 0,0 1,0 0,1
     outline 0,0 6,0
 
-      # The far side
-      6,6\t0,6 0,0
+      6,6\t0,6 0,0  # The far side
+      # The drain
     hole 2,2 3,2 2,3
     load dead 3,3
     washout flood
@@ -229,3 +229,16 @@ test "a comment line may come before a statement, and before no other word" {
     expect complaint(lines.join("\n")) == goes_on_at(at + 2 + remark.count("\n"))
   }
 }
+
+test "a mistake above the comment line is still the first, and one below it isn't" {
+  above = each("hole 1,x", "laod a", "load 1,1", "outline 0,0", "hole 5,5 7,5 5,6\nload a")
+  expect complaint("{square}{above}\n# A remark\n1,1").starts_with("line 2: ")
+
+  below = bad_lines[each(0..bad_lines.size)]
+  expect complaint("{square}# A remark\n1,1\n{below}") == goes_on_at(3)
+}
+
+expect complaint("# outline\n0,0 6,0 0,6") == goes_on_at(2)
+
+// An unseen character is read as a word, which here would be the washout's name.
+expect complaint(square + "washout\n\u{a0} # washout b\n0,0 1,0 0,1") == goes_on_at(4)
