@@ -242,3 +242,73 @@ expect complaint("# outline\n0,0 6,0 0,6") == goes_on_at(2)
 
 // An unseen character is read as a word, which here would be the washout's name.
 expect complaint(square + "washout\n\u{a0} # washout b\n0,0 1,0 0,1") == goes_on_at(4)
+
+fn two_washouts(first: Str, second: Str) -> Text {
+  "{square}washout {first} 0,0 1,0 0,1\nwashout {second} 0,0 1,0 0,1"
+}
+
+const recased = "line 3: this name differs from the one on line 2 only in capital and small letters"
+
+test "no two washouts differ only in the case of a letter, in any alphabet" {
+  // Unicode has no capitals beyond these.
+  for code in 0..0x1f000 {
+    char = Char.of(u32(code)) else continue
+    name = "{char}"
+    for twin in [unicode.upper(name), unicode.lower(name), "{unicode.title_char(char)}"] {
+      if twin == name { continue }
+
+      outcome = complaint(two_washouts(name, twin))
+      expect (name, twin, outcome.starts_with("line 3: ")) == (name, twin, true)
+    }
+  }
+}
+
+test "no two washouts differ only in capitals, however else one is disguised" {
+  (name, twin) = each(
+    ("\u{e9}rosion", "E\u{301}rosion"),
+    ("\u{fb02}ood", "FLOOD\u{a0}"),
+    ("Straße-Nord", "STRASSE-nord"),
+    ("σεισμός", "ΣΕΙΣΜΌΣ"),
+    ("taşkın-iki", "TAŞKIN-İKİ"),
+  )
+  expect complaint(two_washouts(name, twin)) == recased
+  expect complaint(two_washouts(twin, name)) == recased
+}
+
+test "washouts whose letters differ are kept apart, as they were written" {
+  // The first pairs set a Latin letter against a Cyrillic and a Greek one.
+  (first, second) = each(("A", "\u{410}"), ("O", "\u{3bf}"), ("cote", "CÔTE"), ("kır", "kir"))
+  expect design_of(two_washouts(first, second)).washouts.keys() == [first, second]
+}
+
+data Named { is_load: Bool, is_flood: Bool, has_capital: Bool }
+
+test "the first washout that recases another is blamed, whatever comes between" (
+  statements: List<Named>,
+) {
+  var text: Text = square, washouts = List<(Named, Int)>(), loads = List<Named>()
+  for named in statements {
+    if named.is_load and loads.has(named) { continue }
+
+    line = 2 + loads.size + washouts.size
+    word = if named.is_flood { "flood" } else { "ice" }
+    name = if named.has_capital { word.upper_ascii() } else { word }
+    if named.is_load {
+      text += "load {name} 1,1\n"
+      loads.push(named)
+      continue
+    }
+
+    text += "washout {name} 0,0 1,0 0,1\n"
+    twin = Named { ..named, has_capital: not named.has_capital }
+    if washouts.first_where(((other, _)) => other == twin) is some((_, earlier)) {
+      expect complaint(text)
+        .starts_with("line {line}: this name differs from the one on line {earlier} ")
+      return
+    }
+
+    washouts.push((named, line))
+  }
+
+  expect complaint(text) == "accepted"
+}
