@@ -1,7 +1,7 @@
 # Notes
 
 ## Open questions about the spec
-- **Should `Flood` and `flood` be one washout?** They're two, as are names that use look-alike letters from different alphabets. Each gets its own block. They could be refused instead.
+None.
 
 ## Rules that must always hold
 1. A load passes exactly when no corner has negative pressure.
@@ -12,6 +12,7 @@
 6. A load inside the kern or on its edge passes, and one outside it fails.
 7. Ground under a hole or a washout carries nothing, and is taken away only once where they overlap.
 8. Commenting out a statement's first line never changes another statement: either the file is refused, or that one statement is left out.
+9. No report has two washouts whose names differ only in capital and small letters.
 
 ## Other rules
 - After a washout, the corners that count are those of the ground that's left, including the new ones that the washout cuts. A corner of the footing that hangs over the gap has no pressure, so it isn't checked.
@@ -28,6 +29,7 @@
 - A load may stand anywhere, even over a hole or outside the outline.
 - A name is one word with no comma, # or control character, so a comment after one needs a space first. No two loads have the same name.
 - Two names are refused if they differ only in unseen characters, or in how an accent, a ligature or a superscript is written.
+- Capital and small letters in washouts' names are matched as Unicode does it, so ß counts as ss and ς as σ. They're matched the Turkish way too, so `taşkın` and `TAŞKIN` are refused. Names that differ both in capitals and in one of the ways above are refused as well.
 - Only a line feed ends a line. A comment that goes on after any other line break, such as a lone carriage return or U+2028, is refused, since what follows could look like a line of its own.
 - Loads and washouts are reported in the file's order, and tied corners by x and then y.
 - Decimals have three places, with halves rounded to even. A tiny negative number shows as -0.000.

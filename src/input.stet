@@ -21,7 +21,11 @@ type Draft {
   loads: Map<Text, Point> = Map(),
   washouts: Map<Text, List<Polygon>> = Map(),
   names_by_look: Map<Text, Word> = Map(),
+  washouts_by_letters: Map<(Casing, Text), Word> = Map(),
 }
+
+// Turkish pairs I with ı and İ with i, where other languages pair I with i.
+type Casing = usual | turkish
 
 pub fn parse(lines: [List<u8>]) -> Design {
   var draft = Draft {}
@@ -31,7 +35,7 @@ pub fn parse(lines: [List<u8>]) -> Design {
     fail mistake
   }
 
-  Draft { outline, holes, loads, washouts, names_by_look: _ } = take draft
+  Draft { outline, holes, loads, washouts, names_by_look: _, washouts_by_letters: _ } = take draft
   footing = build_footing(outline else fail Mistake { message: "there's no outline" }, holes)
   Design { footing, loads, washouts }
 }
@@ -45,7 +49,7 @@ fn Draft.add(edit self, statement: Statement) {
     }
     "hole" => @holes.push((keyword, parse_polygon(keyword, statement.points())))
     "washout" => {
-      name = @admit(statement.name())
+      name = @admit_washout(statement.name())
       @washouts.get_or_insert(name, []).push(parse_polygon(keyword, statement.points(skip: 1)))
     }
     "load" => {
@@ -67,6 +71,28 @@ fn Draft.admit(edit self, name: Word) -> Text {
   }
 
   name.text
+}
+
+// Flood and flood are likely to be meant as one washout, while W and w may well be two loads.
+fn Draft.admit_washout(edit self, name: Word) -> Text {
+  admitted = @admit(name)
+  for casing in Casing.all {
+    first = @washouts_by_letters.get_or_insert((casing, casing.fold(look_of(name.text))), name)
+    if first.text != name.text {
+      fail name.mistake(
+        "this name differs from the one on line {first.line} only in capital and small letters"
+      )
+    }
+  }
+
+  admitted
+}
+
+fn Casing.fold(self, name: Str) -> Text {
+  match self {
+    :usual => unicode.name_key(name)
+    :turkish => unicode.name_key(name.replace("I", "ı").replace("İ", "i"))
+  }
 }
 
 // Leaves out what can't be seen, and writes each accent and ligature in one way.

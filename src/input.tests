@@ -165,10 +165,12 @@ test "no two names in a design look the same" {
 
 test "names that look different are kept apart, as they were written" {
   (first, second) =
-    each(("P", "p"), ("re", "re\u{301}"), ("\u{6771}", "\u{897f}"), ("a\u{200c}b", "a"))
+    each(("P", "q"), ("re", "re\u{301}"), ("\u{6771}", "\u{897f}"), ("a\u{200c}b", "a"))
   design = design_of(two_named(first, second))
   expect design.loads.keys() + design.washouts.keys() == [first, second]
 }
+
+expect design_of(square + "load P 1,1\nload p 1,1").loads.keys() == ["P", "p"]
 
 test "a stray line isn't blamed on the load above it" {
   expect complaint(square + "load a 1,1\n\n// The wind").starts_with("line 4: ")
