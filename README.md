@@ -86,7 +86,7 @@ The proofs cover every run that finishes. They don't say that a run will finish,
 **Only tested:**
 - Finding the edges that holes and washouts leave, which includes cutting out the right shapes, storing each shape counterclockwise, and refusing holes that stick out or leave nothing.
 - That each of the kern's listed corners is a real one, and that they go around it once.
-- Reading the file, and which mistake or flaw is named.
+- Reading the file, and which mistake or flaw is named. That includes refusing a statement that goes on after a comment line, and washout names that differ only in capitals.
 - Lowest terms, on which telling two points apart relies too, and rounding.
 - That the rows show their labels, keep their order and hold nothing more.
 
