@@ -1,4 +1,4 @@
-fn number(text: Str) -> Fraction { Fraction.parse(text) else panic("not a number") }
+import ./helpers { number }
 
 expect number("1200").exact() == "1200"
 expect number("+007").exact() == "7"

@@ -1,11 +1,15 @@
-// Short ways to write shapes in tests.
+// Short ways to write shapes and forces in tests.
+import ./action { Action }
+import ./fraction { Fraction }
 import ./geometry { Point }
 import ./polygon { Polygon }
 import ./region { Region }
 
+pub fn number(text: Str) -> Fraction { Fraction.parse(text) else panic("not a number") }
 pub fn point(text: Str) -> Point { Point.parse(text) else panic("not a point") }
 pub fn points(text: Str) -> List<Point> { text.words().map(word => point(word)) }
 pub fn shape(text: Str) -> Polygon { Polygon.of(points(text)) }
+pub fn force(size: Str, at: Str) -> Action { Action.of_force(number(size), point(at)) }
 
 pub fn cut(outline: Str, cuts: [Str]) -> Region {
   Region.difference([shape(outline)], cuts.map(corners => shape(corners)))
