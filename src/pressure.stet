@@ -1,5 +1,6 @@
 // The plane of pressure under a loaded footing.
 import big { Integer }
+import ./action { Thrust, mm2_per_m2 }
 import ./fraction { Fraction }
 import ./geometry { Point }
 import ./ratio { Ratio }
@@ -8,7 +9,8 @@ import ./vector { Vector, volume }
 
 part proofs/pressure
 
-// The pressure at (x, y) is (a x + b y + c) / denominator, as a multiple of the average pressure.
+// The pressure at (x, y) is (a x + b y + c) / denominator. Under a load it's a multiple of the
+// average pressure, and under a thrust it's in kPa.
 pub data Pressure { a: Integer, b: Integer, c: Integer, denominator: Integer }
   where denominator.sign() > 0
 
@@ -30,6 +32,16 @@ pub spec fn Pressure.balances(self, section: Section, load: Point) -> Bool {
   force == section.one.value() * @denominator.value()
     and @weighted(section.xx, section.xy, section.x) * load.scale.value() == force * load.x.value()
     and @weighted(section.xy, section.yy, section.y) * load.scale.value() == force * load.y.value()
+}
+
+// In kPa, the pressure adds up to the thrust's force, and has both of its moments. A kN on each mm²
+// is a million kPa.
+pub spec fn Pressure.resists(self, section: Section, thrust: Thrust) -> Bool {
+  below = @denominator.value() * section.denominator.value() * 1_000_000
+  (force, moment_x, moment_y) = thrust.ratios()
+  force.counts(@weighted(section.x, section.y, section.one), below)
+    and moment_x.counts(@weighted(section.xx, section.xy, section.x), below)
+    and moment_y.counts(@weighted(section.xy, section.yy, section.y), below)
 }
 
 // The determinant of the three equations of balance.
@@ -66,7 +78,15 @@ pub spec fn presses(section: Section, load: Point, point: Point) -> Bool {
   plane_under(section, load.vector()).dot(point.vector()) >= 0
 }
 
-// Solves the three equations of balance by Cramer's rule.
+// The pressure in kPa at a point. `Pressure.resisting` ties this to the plane that balances.
+pub spec fn kilopascals(section: Section, thrust: Thrust, point: Point) -> Ratio {
+  height = plane_under(section, thrust.vector()).dot(point.vector())
+  Ratio {
+    above: height * (section.denominator.value() * 1_000_000),
+    below: stiffness(section) * thrust.denominator.value() * point.scale.value(),
+  }
+}
+
 pub fn Pressure.under(section: Section, load: Point) -> Pressure {
   proved require is_solid(section)
 
@@ -75,19 +95,7 @@ pub fn Pressure.under(section: Section, load: Point) -> Pressure {
     (result.weighted(point.x, point.y, point.scale) >= 0) == presses(section, load, point)
   }
 
-  (by_a, by_b, by_c) = columns(section)
-  target = (load.x, load.y, load.scale)
-  denominator = determinant(by_a, by_b, by_c).mul(load.scale)
-
-  // So the `where` on Pressure can't fail.
-  prove denominator.value() > 0
-  pressure = Pressure {
-    a: determinant(target, by_b, by_c).mul(section.one),
-    b: determinant(by_a, target, by_c).mul(section.one),
-    c: determinant(by_a, by_b, target).mul(section.one),
-    denominator,
-  }
-
+  pressure = solve(section, (load.x, load.y, load.scale), section.one, load.scale)
   proof solution_balances(pressure, section, load)
   spec plane = plane_under(section, load.vector())
   prove every point: Point {
@@ -104,7 +112,43 @@ pub fn Pressure.under(section: Section, load: Point) -> Pressure {
   pressure
 }
 
+pub fn Pressure.resisting(section: Section, thrust: Thrust) -> Pressure {
+  proved require is_solid(section)
+
+  claim result.resists(section, thrust)
+  claim every point: Point {
+    result.ratio_at(point) == kilopascals(section, thrust, point)
+  }
+
+  target = (thrust.moment_x, thrust.moment_y, thrust.force)
+  solve(section, target, section.denominator.mul_int(mm2_per_m2), thrust.denominator)
+}
+
 type Column = (Integer, Integer, Integer)
+
+// Solves the three equations of balance by Cramer's rule, with target × factor / divisor on their
+// right.
+fn solve(section: Section, target: Column, factor: Integer, divisor: Integer) -> Pressure {
+  proved require is_solid(section) and divisor.value() > 0
+
+  spec plane = plane_under(section, values(target))
+  claim result.a.value() == plane.x * factor.value()
+  claim result.b.value() == plane.y * factor.value()
+  claim result.c.value() == plane.z * factor.value()
+  claim result.denominator.value() == stiffness(section) * divisor.value()
+
+  (by_a, by_b, by_c) = columns(section)
+  denominator = determinant(by_a, by_b, by_c).mul(divisor)
+
+  // So the `where` on Pressure can't fail.
+  prove denominator.value() > 0
+  Pressure {
+    a: determinant(target, by_b, by_c).mul(factor),
+    b: determinant(by_a, target, by_c).mul(factor),
+    c: determinant(by_a, by_b, target).mul(factor),
+    denominator,
+  }
+}
 
 fn columns(section: Section) -> (Column, Column, Column) {
   (

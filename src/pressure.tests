@@ -1,4 +1,5 @@
-import ./helpers { Site, cut, point, points }
+import ./action { Action }
+import ./helpers { Site, cut, force, point, points }
 
 fn pressures(outline: Str, load: Str) -> Text {
   pressure = Pressure.under(Section.of(cut(outline, [])), point(load))
@@ -29,4 +30,18 @@ test "integrals that no real ground has are caught" {
   no_area = Section { ..real, one: Integer.from_int(0) }
   no_determinant = Section { ..real, xx: real.xy, yy: real.xy, x: real.y }
   expect not can_bear_loads(each(no_area, no_determinant))
+}
+
+fn kilopascals_under(action: Action) -> Text {
+  pad = "0,0 6000,0 6000,4000 0,4000"
+  section = Section.of(cut(pad, []))
+  pressure = Pressure.resisting(section, action.on(section))
+  points(pad).map(corner => pressure.at(corner).exact()).join(" ")
+}
+
+test "a rectangle has V / A ± M / W at its corners, whichever way the force acts" {
+  expect kilopascals_under(force("3600", "3500,2000")) == "75 225 225 75"
+  expect kilopascals_under(force("-3600", "3500,2000")) == "-75 -225 -225 -75"
+  expect kilopascals_under(Action.of_moments(point("240,16"))) == "-11 9 11 -9"
+  expect kilopascals_under(Action.nothing()) == "0 0 0 0"
 }
