@@ -68,34 +68,45 @@ pub data Verdict { least_pressure: Fraction, lifting_most: List<Point> }
 
 pub fn Verdict.passes(self) -> Bool { @lifting_most.is_empty() }
 
-pub fn Contact.check(self, load: Point) -> Verdict {
-  spec pressure = Pressure.under(@section, load)
+// The verdict is the right one for this plane of pressure.
+pub spec fn Contact.bears_out(self, verdict: Verdict, pressure: Pressure) -> Bool {
+  least = verdict.least_pressure.ratio()
 
-  // A load passes exactly when no corner has negative pressure.
-  claim result.passes() == every corner in @corners { not pressure.ratio_at(corner).is_negative() }
-  claim result.passes() == @carries(load)
+  // It passes exactly when no corner has negative pressure.
+  is_judged = verdict.passes()
+    == every corner in @corners { not pressure.ratio_at(corner).is_negative() }
 
   // The pressure that's reported is some corner's, and no corner has less.
-  claim any corner in @corners { pressure.ratio_at(corner) == result.least_pressure.ratio() }
-  claim every corner in @corners {
-    result.least_pressure.ratio().is_at_most(pressure.ratio_at(corner))
-  }
+  is_least = (any corner in @corners { pressure.ratio_at(corner) == least })
+    and every corner in @corners { least.is_at_most(pressure.ratio_at(corner)) }
 
   // A corner that's named really lifts, and has that least pressure.
-  claim every named in result.lifting_most {
+  names_no_other = every named in verdict.lifting_most {
     @corners.has(named)
       and pressure.ratio_at(named).is_negative()
-      and pressure.ratio_at(named).is_at_most(result.least_pressure.ratio())
+      and pressure.ratio_at(named).is_at_most(least)
   }
 
   // A failure leaves out no corner that ties.
-  claim every corner in @corners {
-    if not result.passes() and pressure.ratio_at(corner).is_at_most(result.least_pressure.ratio()) {
-      result.lifting_most.has(corner)
+  names_all = every corner in @corners {
+    if not verdict.passes() and pressure.ratio_at(corner).is_at_most(least) {
+      verdict.lifting_most.has(corner)
     }
   }
 
-  plane = Pressure.under(@section, load)
+  is_judged and is_least and names_no_other and names_all
+}
+
+pub fn Contact.check(self, load: Point) -> Verdict {
+  claim @bears_out(result, Pressure.under(@section, load))
+  claim result.passes() == @carries(load)
+
+  @check_plane(Pressure.under(@section, load))
+}
+
+pub fn Contact.check_plane(self, plane: Pressure) -> Verdict {
+  claim @bears_out(result, plane)
+
   heights = @corners.map(corner => plane.height_at(corner))
   lowest = fraction.find_least(heights)
   least_pressure = plane.at(@corners[lowest])
