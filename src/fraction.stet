@@ -25,6 +25,12 @@ pub fn Fraction.is_negative(self) -> Bool {
   @numerator.sign() < 0
 }
 
+pub fn Fraction.negated(self) -> Fraction {
+  claim result.ratio() == @ratio().negated()
+
+  Fraction { ..self, numerator: @numerator.neg() }
+}
+
 // Returns -1, 0 or 1, as this fraction is less than, equal to or greater than the other.
 pub fn Fraction.compare(self, other: Fraction) -> Int {
   claim (result <= 0) == @is_at_most(other)

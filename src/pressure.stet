@@ -166,6 +166,12 @@ fn determinant(u: Column, v: Column, w: Column) -> Integer {
     .add(u.2.mul(v.0.mul(w.1).sub(v.1.mul(w.0))))
 }
 
+pub fn Pressure.negated(self) -> Pressure {
+  claim every point: Point { result.ratio_at(point) == @ratio_at(point).negated() }
+
+  Pressure { ..self, a: @a.neg(), b: @b.neg(), c: @c.neg() }
+}
+
 pub fn Pressure.at(self, point: Point) -> Fraction {
   claim result.ratio() == @ratio_at(point)
 

@@ -12,6 +12,8 @@ pub spec fn Ratio.is_at_most(self, other: Ratio) -> Bool {
   @below > 0 and other.below > 0 and @above * other.below <= other.above * @below
 }
 
+pub spec fn Ratio.negated(self) -> Ratio { Ratio { above: -@above, below: @below } }
+
 pub spec fn Ratio.plus(self, other: Ratio) -> Ratio {
   Ratio { above: @above * other.below + other.above * @below, below: @below * other.below }
 }
