@@ -1,13 +1,23 @@
 // Reads the file that describes a footing. README.md gives its format.
 import unicode
+import ./action { Action }
 import ./footing { Footing }
+import ./fraction { Fraction }
 import ./geometry { Point }
 import ./polygon { Flaw, Polygon }
 
-// The loads and washouts are by name, in the file's order.
-pub data Design { footing: Footing, loads: Map<Text, Point>, washouts: Map<Text, List<Polygon>> }
+part combinations
 
-pub data Mistake { message: Text }
+// The loads, combinations and washouts are by name, in the file's order.
+pub data Design {
+  footing: Footing,
+  loads: Map<Text, Point>,
+  combinations: Map<Text, Combination>,
+  washouts: Map<Text, List<Polygon>>,
+}
+
+// A mistake of the whole file counts as coming after every line.
+pub data Mistake { message: Text, line: Int = Int.max_value() }
 
 type Word { text: Text, line: Int, touches_comment: Bool = false }
 
@@ -19,25 +29,36 @@ type Draft {
   outline: Polygon? = none,
   holes: List<(Word, Polygon)> = [],
   loads: Map<Text, Point> = Map(),
+  actions: Map<Text, ActionDraft> = Map(),
+  combinations: Map<Text, CombinationDraft> = Map(),
   washouts: Map<Text, List<Polygon>> = Map(),
   names_by_look: Map<Text, Word> = Map(),
   washouts_by_letters: Map<(Casing, Text), Word> = Map(),
 }
+
+const keywords = "outline, hole, load, washout, force, moment, weight or combination"
 
 // Turkish pairs I with ı and İ with i, where other languages pair I with i.
 type Casing = usual | turkish
 
 pub fn parse(lines: [List<u8>]) -> Design {
   var draft = Draft {}
-  each_statement(lines, statement => draft.add(statement)) catch mistake {
+  draft.add_all(lines) catch mistake {
     // Holes are tested all at once at the end, so one of them may be an earlier mistake.
-    if draft.outline is some(outline) { _ = build_footing(outline, draft.holes) }
+    earlier = draft.holes.filter(((keyword, _)) => keyword.line < mistake.line)
+    if draft.outline is some(outline) { _ = build_footing(outline, earlier) }
     fail mistake
   }
 
-  Draft { outline, holes, loads, washouts, names_by_look: _, washouts_by_letters: _ } = take draft
+  combinations = draft.combine()
+  Draft { outline, holes, loads, washouts, .. } = take draft
   footing = build_footing(outline else fail Mistake { message: "there's no outline" }, holes)
-  Design { footing, loads, washouts }
+  Design { footing, loads, combinations, washouts }
+}
+
+fn Draft.add_all(edit self, lines: [List<u8>]) {
+  each_statement(lines, statement => @add(statement))
+  @match_names()
 }
 
 fn Draft.add(edit self, statement: Statement) {
@@ -55,11 +76,22 @@ fn Draft.add(edit self, statement: Statement) {
     "load" => {
       name = @admit(statement.name())
       if @loads.has(name) { fail keyword.mistake("there's already a load named {name}") }
+      if @combinations.get(name) is some(namesake) {
+        fail mistake_on(
+          namesake.line,
+          "this combination has the name of the load on line {keyword.line}",
+        )
+      }
+
       positions = statement.points(skip: 1)
       [position] = positions else fail keyword.mistake("a load has a name and one position x,y")
       @loads[name] = position
     }
-    else => fail keyword.unexpected("outline, hole, load or washout")
+    "force" => @add_action(statement, parse_force)
+    "moment" => @add_action(statement, parse_moment)
+    "weight" => @add_action(statement, parse_weight)
+    "combination" => @add_combination(statement)
+    else => fail keyword.unexpected(keywords)
   }
 }
 
@@ -167,24 +199,37 @@ fn Statement.name(self) -> Word {
   if @operands.is_empty() and @overrun is some(mistake) { fail mistake }
 
   // A name has no comma, so that a missing one can't swallow the first corner.
-  if @operands.first() is some(word) and not word.text.has(',') {
-    // Otherwise pier#1 and pier#2 would both be read as pier.
-    if word.touches_comment {
-      fail word.mistake("a name can't have a #, which starts a comment")
-    }
-
-    return word
-  }
+  if @operands.first() is some(word) and not word.text.has(',') { return word.as_name() }
 
   fail @keyword.mistake("a {@keyword.text} needs a name first, with no comma in it")
 }
 
-// A bad word is an earlier mistake than an overrun, but a part of a shape can't be judged.
-fn Statement.points(self, skip: Size = 0) -> List<Point> {
-  points = @operands[skip..].map(word => word.point())
-  if @overrun is some(mistake) { fail mistake }
-  points
+fn Word.as_name(self) -> Word {
+  // Otherwise pier#1 and pier#2 would both be read as pier.
+  if @touches_comment {
+    fail @mistake("a name can't have a #, which starts a comment")
+  }
+
+  self
 }
+
+// A bad word is an earlier mistake than an overrun, but a part of a statement can't be judged.
+fn Statement.parse_operands<T>(
+  self,
+  skip: Size,
+  parse_word: fn(Word) -> T fails Mistake,
+) -> List<T> {
+  parsed = @operands[skip..].map(parse_word)
+  if @overrun is some(mistake) { fail mistake }
+  parsed
+}
+
+fn Statement.points(self, skip: Size = 0) -> List<Point> {
+  @parse_operands(skip, word => word.point())
+}
+
+// A statement that was cut short can't be blamed for its number of words.
+fn Statement.miscounted(self, form: Str) -> Mistake { @overrun else @keyword.mistake(form) }
 
 fn Word.point(self) -> Point {
   Point.parse(@text) else fail @unexpected("a point such as 1200,-350.5")
@@ -219,4 +264,7 @@ fn Word.unexpected(self, wanted: Str) -> Mistake {
 }
 
 fn Word.mistake(self, message: Str) -> Mistake { mistake_on(@line, message) }
-fn mistake_on(line: Int, message: Str) -> Mistake { Mistake { message: "line {line}: {message}" } }
+
+fn mistake_on(line: Int, message: Str) -> Mistake {
+  Mistake { message: "line {line}: {message}", line }
+}

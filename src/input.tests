@@ -30,12 +30,13 @@ test "statements come in any order, and may have comments and run over several l
   expect design.washouts["flood"] == [shape("0,0 1,0 0,1"), shape("6,6 5,6 6,5")]
 }
 
+const all_keywords = "outline, hole, load, washout, force, moment, weight or combination"
+
 expect complaint("") == "there's no outline"
 expect complaint(square + square) == "line 2: there's already an outline"
-expect complaint("0,0") == `line 1: expected outline, hole, load or washout, but found "0,0"`
+expect complaint("0,0") == "line 1: expected {all_keywords}, but found \"0,0\""
 
-expect complaint(square + "laod a 1,1")
-  == `line 2: expected outline, hole, load or washout, but found "laod"`
+expect complaint(square + "laod a 1,1") == "line 2: expected {all_keywords}, but found \"laod\""
 
 expect complaint("outline 0,0\n6, 0")
   == `line 2: expected a point such as 1200,-350.5, but found "6,"`
@@ -219,6 +220,10 @@ test "a comment line may come before a statement, and before no other word" {
     hole 4,2 2,2 2,6 0,6 0,0 6,0 6,6 4,6 5,3
     washout 1 0,0 1,0 0,1 0,0
     load 2 3,1
+    force 3 10 1,1
+    moment 3 1,1
+    weight 4 25
+    combination 5 1*3 2*4
     """
   var lines = text.words().map(word => copy word)
   at = each(0..lines.size)
@@ -313,4 +318,85 @@ test "the first washout that recases another is blamed, whatever comes between" 
   }
 
   expect complaint(text) == "accepted"
+}
+
+// The statements begin on line 2.
+fn complaint_of(statements: Str) -> Text { complaint(square + statements) }
+
+fn force_of(statements: Str) -> Text {
+  design = design_of(square + statements)
+  base = design.footing.contact([]) else panic("there's no footing")
+  design.combinations["c"].action.on(base.section).kilonewtons().exact()
+}
+
+expect force_of("combination c 2*a\n  -1/2*A\nforce a 1 0,0\nforce A 8 0,0\nforce a 2 1,1") == "2"
+expect force_of("force 2*b 5 0,0\ncombination c 3*2*b") == "15"
+expect force_of("weight\n  1\n  1000000\ncombination c .5*1") == "18"
+expect force_of("force c 1 0,0\nload a 1,1\nforce a 1 0,0\ncombination c 1*c 0*a") == "1"
+
+test "a malformed action or combination is refused" {
+  (statement, message) = each(
+    ("force 1,1", "a force needs a name first, with no comma in it"),
+    ("force a", "a force has a name, a number and one position x,y"),
+    ("force a 5", "a force has a name, a number and one position x,y"),
+    ("force a 5 1,1 2,2", "a force has a name, a number and one position x,y"),
+    ("force a 1,1", `expected a number such as 1200 or -12.5, but found "1,1"`),
+    ("force a 5 1", `expected a point such as 1200,-350.5, but found "1"`),
+    ("moment a", "a moment has a name and one pair a,b"),
+    ("moment a 1,1 2,2", "a moment has a name and one pair a,b"),
+    ("moment a 5", `expected two moments such as 1200,-350.5, but found "5"`),
+    ("weight 25", "a weight has a name and one number"),
+    ("weight a 1 2", "a weight has a name and one number"),
+    ("weight a#1 2", "a name can't have a #, which starts a comment"),
+    ("combination c", "a combination needs a term such as 1.5*wind"),
+    ("combination c 1*a#1", "a name can't have a #, which starts a comment"),
+    ("combination c 1*a 0*a", "this combination already names a"),
+  )
+  expect complaint_of("{statement}\nweight a 1\ncombination d 1*a") == "line 2: {message}"
+}
+
+test "a malformed term is blamed on its own line" {
+  term = each("1", "1*", "*a", "-a", "-*a", "1/0*a", "1,5*a", "1*a,", "+")
+  expect complaint_of("weight a 1\ncombination c\n{term}")
+    == "line 4: expected a term such as 1.5*wind, but found \"{term}\""
+}
+
+expect complaint_of("weight a 1\ncombination c 1*a\n  0*b")
+  == "line 4: there's no force, moment or weight named b"
+
+expect complaint_of("load b 1,1\ncombination c 1*b").starts_with("line 3: there's no force")
+expect complaint_of("combination c 1*c").starts_with("line 2: there's no force")
+
+expect complaint_of("weight a 1\ncombination c 1*a\nmoment b 1,1\nweight b 1")
+  == "line 4: no combination names the action b"
+
+expect complaint_of("combination c 1*a\ncombination c 2*a")
+  == "line 3: there's already a combination named c"
+
+expect complaint_of("load c 1,1\ncombination c 1*a") == "line 3: there's already a load named c"
+
+expect complaint_of("combination c 1*a\nload c 1,1")
+  == "line 2: this combination has the name of the load on line 3"
+
+test "the names of actions and combinations can't look like any other" {
+  first = each("load é 1,1", "weight é 1", "combination é 1*a", "combination c 1*é")
+  twin = "e\u{301}"
+  second = each("moment {twin} 1,1", "combination {twin} 1*a", "combination d 1*{twin}")
+  expect complaint_of("{first}\n{second}")
+    .starts_with("line 3: this name looks like the one on line 2")
+}
+
+const late_mistakes: List<Text> = ["hole 5,5 7,5 5,6", "weight unused 1", "combination c 1*unknown"]
+
+test "of two mistakes that only the whole file shows, the earlier is reported" {
+  var mistakes = late_mistakes + ["hole 0,0 6,0 6,6 0,6"]
+  earlier = mistakes.remove(each(0..mistakes.size))
+  later = mistakes[each(0..mistakes.size)]
+  expect complaint_of(earlier) != "accepted"
+  expect complaint_of("{earlier}\n{later}") == complaint_of(earlier)
+}
+
+test "a misspelled statement is blamed, and not the name that it leaves unmatched" {
+  expect complaint_of("combination c 1*a\nwieght a 1").starts_with("line 3: ")
+  expect complaint_of("weight a 1\ncombinaton c 1*a").starts_with("line 3: ")
 }

@@ -253,3 +253,111 @@ test "a load's name may differ from any other only in capitals" with scenarios {
       == CommandResult { exit_code: 1, stdout: expected }
   })
 }
+
+test "combinations add up their actions, and come after the loads" with scenarios {
+  design = """
+    outline 0,0 6000,0 6000,4000 0,4000
+    weight dead 25
+    force dead 3000 3000,2000
+    moment wind 1200,0
+    combination storm 1*dead 1.5*wind
+    load old 3500,2000
+    combination back 0.9*dead
+      -1.5*wind
+
+    """
+  expected = """
+    Full support
+      area (mm^2)       24000000
+      center (mm)       (3000, 2000)
+      Ixx (mm^4)        32000000000000
+      Iyy (mm^4)        72000000000000
+      Ixy (mm^4)        0
+      kern (mm)         (2000, 2000)
+                        (3000, 1333.333)
+                        (4000, 2000)
+                        (3000, 2666.667)
+      load old at (3500, 2000) passes
+        least pressure  0.500
+      combination storm passes
+        force (kN)      3600
+        resultant (mm)  (3500, 2000)
+        least (kPa)     75
+        greatest (kPa)  225
+      combination back passes
+        force (kN)      3240
+        resultant (mm)  (2444.444, 2000)
+        least (kPa)     60
+        greatest (kPa)  210
+
+    3 load checks, 0 failed
+
+    """
+  with_tool(() => {
+    expect run_command("--rounded -", input: design)
+      == CommandResult { exit_code: 0, stdout: expected }
+  })
+}
+
+test "a combination is checked even if its force is upward or zero" with scenarios {
+  design = """
+    outline 0,0 6000,0 6000,4000 0,4000
+    weight dead 25
+    weight water -10
+    force anchor -600 3200,2100
+    moment wind 300,0
+    combination uplift 1*dead 1*water 1*anchor
+    combination couple 1*dead 2.5*water 1*wind
+    combination afloat 1*dead 2.5*water
+
+    """
+  expected = """
+    Full support
+      area (mm^2)       24000000
+      center (mm)       (3000, 2000)
+      Ixx (mm^4)        32000000000000
+      Iyy (mm^4)        72000000000000
+      Ixy (mm^4)        0
+      kern (mm)         (2000, 2000)
+                        (3000, 1333.333)
+                        (4000, 2000)
+                        (3000, 2666.667)
+      combination uplift FAILS
+        force (kN)      -240
+        least (kPa)     -18.750
+        lifts most at   (6000, 4000)
+      combination couple FAILS
+        force (kN)      0
+        least (kPa)     -12.500
+        lifts most at   (0, 0)
+                        (0, 4000)
+      combination afloat passes
+        force (kN)      0
+        least (kPa)     0
+        greatest (kPa)  0
+
+    3 load checks, 2 failed
+
+    """
+  with_tool(() => {
+    expect run_command("--rounded -", input: design)
+      == CommandResult { exit_code: 1, stdout: expected }
+  })
+}
+
+test "an unknown action is refused, and so is one that no combination names" with scenarios {
+  (statements, message) = each(
+    (
+      "combination storm 1*dead 1.5*wind\n",
+      "line 3: there's no force, moment or weight named wind",
+    ),
+    (
+      "combination service 1*dead\nweight Dead 25\nforce Dead 900 6000,2000\n",
+      "line 4: no combination names the action Dead",
+    ),
+  )
+  with_tool(() => {
+    expect run_command("--rounded -", input: pad + "force dead 3000 3000,2000\n" + statements)
+      == refusal(message)
+  })
+}

@@ -1,4 +1,6 @@
-// Checks every load on full support and after each washout, and words the results.
+// Checks every load and combination on full support and after each washout, and words the results.
+import ./action { Thrust }
+import ./bearing { Bearing, Outcome, outcome_of }
 import ./contact { Contact }
 import ./geometry { Point }
 import ./input { Design }
@@ -12,57 +14,101 @@ pub type Report { pub readonly text: Text, pub readonly failures: Int }
 type Load = MapEntry<Text, Point>
 type Washout = MapEntry<Text, List<Polygon>>
 
+// A combination, with its weight spread over the footing.
+type Combined { name: Text, thrust: Thrust }
+
 // No load passes where no ground is left.
 spec fn passes(ground: Contact?, load: Point) -> Bool {
   ground is some(contact) and contact.carries(load)
 }
 
-spec fn failures_on(ground: Contact?, loads: [Load]) -> Int {
-  loads.count(load => not passes(ground, load.value))
+// Nor does any combination.
+spec fn outcome_on(ground: Contact?, combined: Combined) -> Outcome {
+  contact = ground else return :lifts
+  outcome_of(contact, combined.thrust, none)
 }
 
-spec fn failures_after(washouts: [Washout], design: Design) -> Int {
+spec fn failures_on(ground: Contact?, loads: [Load], combinations: [Combined]) -> Int {
+  loads.count(load => not passes(ground, load.value))
+    + combinations.count(combined => outcome_on(ground, combined) == :lifts)
+}
+
+spec fn failures_after(washouts: [Washout], design: Design, combinations: [Combined]) -> Int {
   washouts.sum(
-    washout => failures_on(design.footing.contact(washout.value), design.loads.entry_list())
+    washout => failures_on(
+      design.footing.contact(washout.value),
+      design.loads.entry_list(),
+      combinations,
+    )
   )
 }
 
 pub fn Report.of(design: Design, style: Style) -> Report {
   spec washouts = design.washouts.entry_list()
   spec intact = design.footing.contact([])
-  spec checks = design.loads.size * (1 + washouts.size)
+  spec combined = spread_weights(design, intact)
+  spec checks = (design.loads.size + design.combinations.size) * (1 + washouts.size)
 
-  // Every load is checked on full support and after every washout, and each failure counts once.
+  // Every load and combination is checked on full support and after every washout, and each failure
+  // counts once.
   claim result.failures
-    == failures_on(intact, design.loads.entry_list()) + failures_after(washouts, design)
+    == failures_on(intact, design.loads.entry_list(), combined)
+      + failures_after(washouts, design, combined)
 
   // There's a block for each of those in order, and then the counts.
   claim result.text
-    == check_case("Full support", intact, design.loads, style).text
+    == check_case("Full support", intact, design.loads, combined, style).text
       + washouts.flat_map(
-        washout => check_washout(design, washout.key, washout.value, style).text.bytes
+        washout => check_washout(design, combined, washout.key, washout.value, style).text.bytes
       )
       + decimal_with_commas(checks)
       + (if checks == 1 { " load check, " } else { " load checks, " })
       + decimal_with_commas(result.failures)
       + " failed\n"
 
-  var report = check_case("Full support", design.footing.contact([]), design.loads, style)
+  full_support = design.footing.contact([])
+  combinations = spread_weights(design, full_support)
+  var report = check_case("Full support", full_support, design.loads, combinations, style)
   spec first = report
   for at in 0..design.washouts.size {
     invariant report.text
       == first.text + washouts[..at].flat_map(
-        washout => check_washout(design, washout.key, washout.value, style).text.bytes
+        washout => check_washout(design, combinations, washout.key, washout.value, style).text.bytes
       )
 
     report.add(
-      check_washout(design, design.washouts.key_at(at), design.washouts.value_at(at), style)
+      check_washout(
+        design,
+        combinations,
+        design.washouts.key_at(at),
+        design.washouts.value_at(at),
+        style,
+      )
     )
   }
 
-  count = (design.loads.size * (1 + design.washouts.size)).with_noun("load check", "load checks")
+  count = ((design.loads.size + combinations.size) * (1 + design.washouts.size)).with_noun(
+    "load check",
+    "load checks",
+  )
   report.text += "{count}, {report.failures.with_commas()} failed\n"
   report
+}
+
+// Concrete over a gap still weighs, so every block has the thrusts that full support does.
+fn spread_weights(design: Design, full_support: Contact?) -> List<Combined> {
+  spec given = design.combinations.entry_list()
+  claim result.size == given.size
+  claim full_support is some(whole) and every at in 0..given.size {
+    result[at].name == given[at].key
+      and result[at].thrust == given[at].value.action.on(whole.section)
+  }
+
+  base = full_support else panic("a footing's holes leave something of it")
+  design.combinations.map((name, combination) => Combined {
+    name,
+    thrust: combination.action.on(base.section),
+  })
 }
 
 fn Report.add(edit self, part: Report) {
@@ -70,31 +116,46 @@ fn Report.add(edit self, part: Report) {
   @failures += part.failures
 }
 
-fn check_washout(design: Design, name: Str, portions: [Polygon], style: Style) -> Report {
+fn check_washout(
+  design: Design,
+  combinations: [Combined],
+  name: Str,
+  portions: [Polygon],
+  style: Style,
+) -> Report {
   spec ground = design.footing.contact(portions)
   claim design.footing.contact(portions) returns _
-  claim result.failures == failures_on(ground, design.loads.entry_list())
-  claim result == check_case("Washout {name}", ground, design.loads, style)
+  claim result.failures == failures_on(ground, design.loads.entry_list(), combinations)
+  claim result == check_case("Washout {name}", ground, design.loads, combinations, style)
 
-  check_case("Washout {name}", design.footing.contact(portions), design.loads, style)
+  check_case("Washout {name}", design.footing.contact(portions), design.loads, combinations, style)
 }
 
-fn check_case(title: Str, ground: Contact?, loads: Map<Text, Point>, style: Style) -> Report {
+fn check_case(
+  title: Str,
+  ground: Contact?,
+  loads: Map<Text, Point>,
+  combinations: [Combined],
+  style: Style,
+) -> Report {
   spec entries = loads.entry_list()
-  claim result.failures == failures_on(ground, entries)
+  claim result.failures == failures_on(ground, entries, combinations)
   claim result.text
     == title
       + "\n"
       + describe_ground(ground, style)
       + entries.flat_map(load => check_load(ground, load.key, load.value, style).text.bytes)
+      + combinations.flat_map(combined => check_combination(ground, combined, style).text.bytes)
       + "\n"
 
   var report = Report { text: "{title}\n{describe_ground(ground, style)}", failures: 0 }
   for at in 0..loads.size {
-    invariant report.failures == failures_on(ground, entries[..at])
+    invariant report.failures == failures_on(ground, entries[..at], [])
 
     report.add(check_load(ground, loads.key_at(at), loads.value_at(at), style))
   }
+
+  for combined in combinations { report.add(check_combination(ground, combined, style)) }
 
   report.text += "\n"
   report
@@ -148,4 +209,60 @@ fn check_load(ground: Contact?, name: Str, position: Point, style: Style) -> Rep
   }
 
   Report { text, failures: Int(not has_passed) }
+}
+
+fn check_combination(ground: Contact?, combined: Combined, style: Style) -> Report {
+  spec expected = outcome_on(ground, combined)
+  spec heading = "  combination " + combined.name.bytes + " " + expected.word + "\n"
+  claim result.failures == Int(expected == :lifts)
+  claim if ground is some(contact) {
+    result.text
+      == heading
+        + describe_thrust(combined.thrust, style)
+        + describe_bearing(Bearing.of(contact, combined.thrust, none), style)
+  } else {
+    result.text == heading
+  }
+
+  bearing = ground.map(contact => Bearing.of(contact, combined.thrust, none))
+  outcome = bearing?.outcome else Outcome.lifts
+  var text = "  combination {combined.name} {outcome.word}\n"
+  if bearing is some(found) {
+    text += describe_thrust(combined.thrust, style)
+    text += describe_bearing(found, style)
+  }
+
+  Report { text, failures: Int(outcome == :lifts) }
+}
+
+fn describe_thrust(thrust: Thrust, style: Style) -> Text {
+  spec force = style.number_row("  force (kN)", thrust.kilonewtons())
+  claim if thrust.resultant() is some(point) {
+    result == force.bytes + style.point_rows("  resultant (mm)", [point])
+  } else {
+    result == force
+  }
+
+  var text = style.number_row("  force (kN)", thrust.kilonewtons())
+  if thrust.resultant() is some(point) { text += style.point_rows("  resultant (mm)", [point]) }
+  text
+}
+
+fn describe_bearing(bearing: Bearing, style: Style) -> Text {
+  spec least = style.number_row("  least (kPa)", bearing.least)
+  claim if bearing.outcome == :lifts {
+    result == least.bytes + style.point_rows("  lifts most at", bearing.worst)
+  } else {
+    result == least.bytes + style.number_row("  greatest (kPa)", bearing.greatest)
+  }
+
+  var text = style.number_row("  least (kPa)", bearing.least)
+
+  // A plane understates the greatest pressure once a corner lifts.
+  if bearing.outcome == :lifts {
+    return text + style.point_rows("  lifts most at", bearing.worst)
+  }
+
+  text += style.number_row("  greatest (kPa)", bearing.greatest)
+  text
 }

@@ -1,0 +1,127 @@
+// Reads the statements about actions and combinations. Those may come in any order, so their names
+// are matched up once the whole file has been read.
+part of input
+
+// The action is the sum of the combination's terms.
+pub data Combination { action: Action }
+
+// All the statements that share a name, and the line of the first.
+type ActionDraft { line: Int, total: Action }
+
+type CombinationDraft { line: Int, terms: List<Term> }
+type Term { factor: Fraction, action: Word }
+
+fn Draft.add_action(
+  edit self,
+  statement: Statement,
+  parse_action: fn(Statement) -> Action fails Mistake,
+) {
+  name = @admit(statement.name())
+  action = parse_action(statement)
+  edit known = @actions.get_or_insert_by(name, () => ActionDraft {
+    line: statement.keyword.line,
+    total: Action.nothing(),
+  })
+
+  known.total = known.total.plus(action)
+}
+
+fn parse_force(statement: Statement) -> Action {
+  form = "a force has a name, a number and one position x,y"
+  size = statement.operands.get(1) else fail statement.miscounted(form)
+  kilonewtons = size.number()
+  [position] = statement.points(skip: 2) else fail statement.miscounted(form)
+  Action.of_force(kilonewtons, position)
+}
+
+fn parse_moment(statement: Statement) -> Action {
+  pairs = statement.parse_operands(1, word => word.moments())
+  [pair] = pairs else fail statement.miscounted("a moment has a name and one pair a,b")
+  Action.of_moments(pair)
+}
+
+fn parse_weight(statement: Statement) -> Action {
+  numbers = statement.parse_operands(1, word => word.number())
+  [pressure] = numbers else fail statement.miscounted("a weight has a name and one number")
+  Action.of_weight(pressure)
+}
+
+fn Draft.add_combination(edit self, statement: Statement) {
+  keyword = statement.keyword
+  name = @admit(statement.name())
+  if @loads.has(name) { fail keyword.mistake("there's already a load named {name}") }
+  if @combinations.has(name) {
+    fail keyword.mistake("there's already a combination named {name}")
+  }
+
+  var named = Set<Text>()
+  terms = statement.parse_operands(1, word => {
+    term = word.term()
+    action = @admit(term.action)
+    if named.has(action) { fail word.mistake("this combination already names {action}") }
+    named.add(action)
+    term
+  })
+
+  if terms.is_empty() {
+    fail keyword.mistake("a combination needs a term such as 1.5*wind")
+  }
+
+  @combinations[name] = CombinationDraft { line: keyword.line, terms }
+}
+
+fn Word.number(self) -> Fraction {
+  Fraction.parse(@text) else fail @unexpected("a number such as 1200 or -12.5")
+}
+
+fn Word.moments(self) -> Point {
+  Point.parse(@text) else fail @unexpected("two moments such as 1200,-350.5")
+}
+
+fn Word.term(self) -> Term {
+  if @text.cut('*') is (before, some(name))
+      and Fraction.parse(before) is some(factor)
+      and not name.is_empty()
+      and not name.has(',') {
+    return Term { factor, action: Word { ..self, text: name }.as_name() }
+  }
+
+  fail @unexpected("a term such as 1.5*wind")
+}
+
+// Fails on the earliest line whose name has nothing to match it.
+fn Draft.match_names(self) {
+  var unmatched = List<Mistake>(), named = Set<Text>()
+  for _, combination in @combinations {
+    for term in combination.terms {
+      name = term.action
+      named.add(name.text)
+      if not @actions.has(name.text) {
+        unmatched.push(name.mistake("there's no force, moment or weight named {name.text}"))
+      }
+    }
+  }
+
+  for name, action in @actions {
+    if not named.has(name) {
+      unmatched.push(mistake_on(action.line, "no combination names the action {name}"))
+    }
+  }
+
+  if unmatched.min_by(mistake => mistake.line) is some(first) { fail first }
+}
+
+// The names have to have been matched.
+fn Draft.combine(self) -> Map<Text, Combination> {
+  var combined = Map<Text, Combination>()
+  for name, combination in @combinations {
+    var action = Action.nothing()
+    for term in combination.terms {
+      action = action.plus(@actions[term.action.text].total.times(term.factor))
+    }
+
+    combined[name] = Combination { action }
+  }
+
+  combined
+}
