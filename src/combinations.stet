@@ -1,15 +1,17 @@
-// Reads the statements about actions and combinations. Those may come in any order, so their names
-// are matched up once the whole file has been read.
+// Reads the statements about actions, combinations and limits. Those may come in any order, so
+// their names are matched up once the whole file has been read.
 part of input
 
-// The action is the sum of the combination's terms.
-pub data Combination { action: Action }
+// The action is the sum of the combination's terms, and the limit is its own or else the general
+// one.
+pub data Combination { action: Action, limit: Limit? }
 
 // All the statements that share a name, and the line of the first.
 type ActionDraft { line: Int, total: Action }
 
 type CombinationDraft { line: Int, terms: List<Term> }
 type Term { factor: Fraction, action: Word }
+type LimitDraft { line: Int, limit: Limit }
 
 fn Draft.add_action(
   edit self,
@@ -70,6 +72,31 @@ fn Draft.add_combination(edit self, statement: Statement) {
   @combinations[name] = CombinationDraft { line: keyword.line, terms }
 }
 
+fn Draft.add_limit(edit self, statement: Statement) {
+  keyword = statement.keyword
+  form = "a bearing has one number, which may follow a combination's name"
+  if statement.operands.is_empty() { fail statement.miscounted(form) }
+
+  // If the statement was cut short, its only word may be a name.
+  if statement.operands is [word] {
+    if statement.overrun is some(mistake) { fail mistake }
+    limit = word.limit()
+    if @general_limit is not none {
+      fail keyword.mistake("there's already a limit for every combination")
+    }
+
+    @general_limit = LimitDraft { line: keyword.line, limit }
+    return
+  }
+
+  name = @admit(statement.name())
+  [limit] = statement.parse_operands(1, word => word.limit()) else fail keyword.mistake(form)
+  if @own_limits.has(name) { fail keyword.mistake("there's already a limit for {name}") }
+  @own_limits[name] = LimitDraft { line: statement.name().line, limit }
+}
+
+fn Word.limit(self) -> Limit { Limit.of(@number()) else fail @unexpected("a limit above 0") }
+
 fn Word.number(self) -> Fraction {
   Fraction.parse(@text) else fail @unexpected("a number such as 1200 or -12.5")
 }
@@ -108,6 +135,16 @@ fn Draft.match_names(self) {
     }
   }
 
+  for name, own in @own_limits {
+    if not @combinations.has(name) {
+      unmatched.push(mistake_on(own.line, "there's no combination named {name}"))
+    }
+  }
+
+  if @general_limit is some(general) and @combinations.is_empty() {
+    unmatched.push(mistake_on(general.line, "a limit is only for combinations, and there are none"))
+  }
+
   if unmatched.min_by(mistake => mistake.line) is some(first) { fail first }
 }
 
@@ -120,7 +157,10 @@ fn Draft.combine(self) -> Map<Text, Combination> {
       action = action.plus(@actions[term.action.text].total.times(term.factor))
     }
 
-    combined[name] = Combination { action }
+    combined[name] = Combination {
+      action,
+      limit: @own_limits.get(name)?.limit else @general_limit?.limit,
+    }
   }
 
   combined

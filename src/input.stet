@@ -1,6 +1,7 @@
 // Reads the file that describes a footing. README.md gives its format.
 import unicode
 import ./action { Action }
+import ./bearing { Limit }
 import ./footing { Footing }
 import ./fraction { Fraction }
 import ./geometry { Point }
@@ -31,12 +32,14 @@ type Draft {
   loads: Map<Text, Point> = Map(),
   actions: Map<Text, ActionDraft> = Map(),
   combinations: Map<Text, CombinationDraft> = Map(),
+  general_limit: LimitDraft? = none,
+  own_limits: Map<Text, LimitDraft> = Map(),
   washouts: Map<Text, List<Polygon>> = Map(),
   names_by_look: Map<Text, Word> = Map(),
   washouts_by_letters: Map<(Casing, Text), Word> = Map(),
 }
 
-const keywords = "outline, hole, load, washout, force, moment, weight or combination"
+const keywords = "outline, hole, load, washout, force, moment, weight, combination or bearing"
 
 // Turkish pairs I with ı and İ with i, where other languages pair I with i.
 type Casing = usual | turkish
@@ -91,6 +94,7 @@ fn Draft.add(edit self, statement: Statement) {
     "moment" => @add_action(statement, parse_moment)
     "weight" => @add_action(statement, parse_weight)
     "combination" => @add_combination(statement)
+    "bearing" => @add_limit(statement)
     else => fail keyword.unexpected(keywords)
   }
 }

@@ -30,7 +30,7 @@ test "statements come in any order, and may have comments and run over several l
   expect design.washouts["flood"] == [shape("0,0 1,0 0,1"), shape("6,6 5,6 6,5")]
 }
 
-const all_keywords = "outline, hole, load, washout, force, moment, weight or combination"
+const all_keywords = "outline, hole, load, washout, force, moment, weight, combination or bearing"
 
 expect complaint("") == "there's no outline"
 expect complaint(square + square) == "line 2: there's already an outline"
@@ -224,6 +224,9 @@ test "a comment line may come before a statement, and before no other word" {
     moment 3 1,1
     weight 4 25
     combination 5 1*3 2*4
+    combination 0 1*3
+    bearing 0 200
+    bearing 100
     """
   var lines = text.words().map(word => copy word)
   at = each(0..lines.size)
@@ -381,12 +384,22 @@ expect complaint_of("combination c 1*a\nload c 1,1")
 test "the names of actions and combinations can't look like any other" {
   first = each("load é 1,1", "weight é 1", "combination é 1*a", "combination c 1*é")
   twin = "e\u{301}"
-  second = each("moment {twin} 1,1", "combination {twin} 1*a", "combination d 1*{twin}")
+  second = each(
+    "moment {twin} 1,1",
+    "combination {twin} 1*a",
+    "combination d 1*{twin}",
+    "bearing {twin} 1",
+  )
   expect complaint_of("{first}\n{second}")
     .starts_with("line 3: this name looks like the one on line 2")
 }
 
-const late_mistakes: List<Text> = ["hole 5,5 7,5 5,6", "weight unused 1", "combination c 1*unknown"]
+const late_mistakes: List<Text> = [
+  "hole 5,5 7,5 5,6",
+  "weight unused 1",
+  "combination c 1*unknown",
+  "bearing unknown 1",
+]
 
 test "of two mistakes that only the whole file shows, the earlier is reported" {
   var mistakes = late_mistakes + ["hole 0,0 6,0 6,6 0,6"]
@@ -400,3 +413,36 @@ test "a misspelled statement is blamed, and not the name that it leaves unmatche
   expect complaint_of("combination c 1*a\nwieght a 1").starts_with("line 3: ")
   expect complaint_of("weight a 1\ncombinaton c 1*a").starts_with("line 3: ")
 }
+
+fn limits_of(statements: Str) -> Text {
+  design = design_of("{square}{statements}\nweight a 1\ncombination c 1*a\ncombination 7 1*a")
+  design.combinations
+    .map((_, found) => found.limit.map(limit => limit.exact()) else "none")
+    .join(" ")
+}
+
+expect limits_of("") == "none none"
+expect limits_of("bearing 7# a remark") == "7 7"
+expect limits_of("bearing 7\n  0.5") == "none 1/2"
+expect limits_of("bearing c 300\nbearing 200") == "300 200"
+expect limits_of("bearing 200\nbearing c 100") == "100 200"
+
+test "a limit that's malformed, isn't above 0 or names no combination is refused" {
+  (statement, message) = each(
+    ("bearing", "a bearing has one number, which may follow a combination's name"),
+    ("bearing c 1 2", "a bearing has one number, which may follow a combination's name"),
+    ("bearing c", `expected a number such as 1200 or -12.5, but found "c"`),
+    ("bearing 200 kPa", `expected a number such as 1200 or -12.5, but found "kPa"`),
+    ("bearing 0", `expected a limit above 0, but found "0"`),
+    ("bearing c -0.1", `expected a limit above 0, but found "-0.1"`),
+    ("bearing C 1", "there's no combination named C"),
+    ("bearing a 1", "there's no combination named a"),
+  )
+  expect complaint_of("{statement}\nweight a 1\nload a 1,1\ncombination c 1*a")
+    == "line 2: {message}"
+}
+
+expect complaint_of("bearing 1\nbearing 1")
+  == "line 3: there's already a limit for every combination"
+
+expect complaint_of("bearing c 1\nbearing c 1") == "line 3: there's already a limit for c"

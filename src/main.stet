@@ -5,7 +5,7 @@ import ./input
 import ./report { Report }
 import ./rows { Style }
 
-const a_load_failed = 1
+const a_check_failed = 1
 const bad_input = 2
 const output_lost = 3
 
@@ -39,8 +39,8 @@ fn main() -> u8 {
   claim not (read_lines failed or input.parse failed)
     or (result == 2 and io.write_stdout never called)
 
-  // Otherwise it prints just that design's report, and exits with 1 if any load failed or 0 if none
-  // did, unless the output was lost.
+  // Otherwise it prints just that design's report, and exits with 1 if anything failed or
+  // overloaded or 0 if nothing did, unless the output was lost.
   claim before input.parse(lines) { read_lines returned lines }
   claim before Report.of(design, style) {
     input.parse returned design
@@ -52,7 +52,8 @@ fn main() -> u8 {
     or input.parse failed
     or (result == 3 and io.write_stdout failed)
     or any Report.of(_, _) returned report {
-      result == Int(report.failures > 0) and io.printed() == report.text.bytes
+      result == Int(report.failures > 0 or report.overloads > 0)
+        and io.printed() == report.text.bytes
     }
 
   options = cli.read<Options>("footing") catch e { return cli.report(e) }
@@ -67,5 +68,5 @@ fn main() -> u8 {
     return io.report(output_lost, "footing: the report is incomplete: {e}")
   }
 
-  if results.failures > 0 { a_load_failed } else { 0 }
+  if results.failures > 0 or results.overloads > 0 { a_check_failed } else { 0 }
 }

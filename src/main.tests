@@ -361,3 +361,195 @@ test "an unknown action is refused, and so is one that no combination names" wit
       == refusal(message)
   })
 }
+
+test "a combination's own limit replaces the general one, and may be reached" with scenarios {
+  design = """
+    outline 0,0 6000,0 6000,4000 0,4000
+    bearing 200
+    combination storm 1*dead 1.5*wind
+    combination gust 1*dead 1.5*wind
+    combination calm 1*dead 0*wind
+    bearing gust 225
+    force dead 1800 2000,2000
+    force dead 1800 4000,2000
+    moment wind 1200,0
+
+    """
+  expected = """
+    Full support
+      area (mm^2)       24000000
+      center (mm)       (3000, 2000)
+      Ixx (mm^4)        32000000000000
+      Iyy (mm^4)        72000000000000
+      Ixy (mm^4)        0
+      kern (mm)         (2000, 2000)
+                        (3000, 1333.333)
+                        (4000, 2000)
+                        (3000, 2666.667)
+      combination storm OVERLOADS
+        force (kN)      3600
+        resultant (mm)  (3500, 2000)
+        least (kPa)     75
+        greatest (kPa)  225
+        allowed (kPa)   200
+        greatest at     (6000, 0)
+                        (6000, 4000)
+      combination gust passes
+        force (kN)      3600
+        resultant (mm)  (3500, 2000)
+        least (kPa)     75
+        greatest (kPa)  225
+        allowed (kPa)   225
+      combination calm passes
+        force (kN)      3600
+        resultant (mm)  (3000, 2000)
+        least (kPa)     150
+        greatest (kPa)  150
+        allowed (kPa)   200
+
+    3 load checks, 0 failed, 1 overloaded
+
+    """
+  with_tool(() => {
+    expect run_command("--rounded -", input: design)
+      == CommandResult { exit_code: 1, stdout: expected }
+  })
+}
+
+test "a washout takes away no weight, and overlapping holes take it away once" with scenarios {
+  design = """
+    outline 0,0 6000,0 6000,4000 0,4000
+    hole 500,1000 1500,1000 1500,3000 500,3000
+    hole 1000,1000 2000,1000 2000,3000 1000,3000
+    weight dead 40
+    force dead 2000 3000,2000
+    moment wind 0,800
+    combination service 1*dead
+    combination storm 1*dead 1*wind
+    bearing 250
+    washout scour 5000,-1000 7000,-1000 7000,5000 5000,5000
+
+    """
+  expected = """
+    Full support
+      area (mm^2)       21000000
+      center (mm)       (3250, 2000)
+      Ixx (mm^4)        31000000000000
+      Iyy (mm^4)        60937500000000
+      Ixy (mm^4)        0
+      kern (mm)         (2194.805, 2000)
+                        (3250, 1261.905)
+                        (4142.857, 2000)
+                        (3250, 2738.095)
+      combination service passes
+        force (kN)      2840
+        resultant (mm)  (3073.944, 2000)
+        least (kPa)     112.674
+        greatest (kPa)  161.905
+        allowed (kPa)   250
+      combination storm passes
+        force (kN)      2840
+        resultant (mm)  (3073.944, 2281.690)
+        least (kPa)     61.061
+        greatest (kPa)  213.518
+        allowed (kPa)   250
+
+    Washout scour
+      area (mm^2)       17000000
+      center (mm)       (2720.588, 2000)
+      Ixx (mm^4)        25666666666666.667
+      Iyy (mm^4)        35589460784313.725
+      Ixy (mm^4)        0
+      kern (mm)         (1802.151, 2000)
+                        (2720.588, 1245.098)
+                        (3490.090, 2000)
+                        (2720.588, 2754.902)
+      combination service passes
+        force (kN)      2840
+        resultant (mm)  (3073.944, 2000)
+        least (kPa)     90.345
+        greatest (kPa)  231.332
+        allowed (kPa)   250
+      combination storm OVERLOADS
+        force (kN)      2840
+        resultant (mm)  (3073.944, 2281.690)
+        least (kPa)     28.008
+        greatest (kPa)  293.670
+        allowed (kPa)   250
+        greatest at     (5000, 4000)
+
+    4 load checks, 0 failed, 1 overloaded
+
+    """
+  with_tool(() => {
+    expect run_command("--rounded -", input: design)
+      == CommandResult { exit_code: 1, stdout: expected }
+  })
+}
+
+test "pressures are exact, and a combination fails where no ground is left" with scenarios {
+  design = """
+    outline 0,0 3000,0 3000,1000 1000,1000 1000,2000 0,2000
+    weight dead 24
+    force column 500 1200,700
+    moment column -12.5,10
+    combination light 1*dead 2/3*column
+    combination heavy 1.35*dead 1.5*column
+    bearing heavy 200
+    washout all -1,-1 3001,-1 3001,2001 -1,2001
+
+    """
+  expected = """
+    Full support
+      area (mm^2)       4000000
+      center (mm)       (1250, 750)
+      Ixx (mm^4)        3250000000000/3 ~ 1083333333333.333
+      Iyy (mm^4)        9250000000000/3 ~ 3083333333333.333
+      Ixy (mm^4)        -750000000000
+      kern (mm)         (17000/21, 6000/7) ~ (809.524, 857.143)
+                        (29000/27, 16000/27) ~ (1074.074, 592.593)
+                        (1400, 1600/3) ~ (1400, 533.333)
+                        (5600/3, 600) ~ (1866.667, 600)
+                        (1000, 10000/9) ~ (1000, 1111.111)
+      combination light passes
+        force (kN)      1288/3 ~ 429.333
+        resultant (mm)  (191875/161, 117000/161) ~ (1191.770, 726.708)
+        least (kPa)     973/12 ~ 81.083
+        greatest (kPa)  8177/60 ~ 136.283
+      combination heavy OVERLOADS
+        force (kN)      4398/5 ~ 879.600
+        resultant (mm)  (869375/733, 531000/733) ~ (1186.050, 724.420)
+        least (kPa)     12867/80 ~ 160.838
+        greatest (kPa)  22803/80 ~ 285.038
+        allowed (kPa)   200
+        greatest at     (0, 0)
+
+    Washout all
+      no ground is left under the footing
+      combination light FAILS
+      combination heavy FAILS
+
+    4 load checks, 2 failed, 1 overloaded
+
+    """
+  with_tool(() => {
+    expect run_command("-", input: design) == CommandResult { exit_code: 1, stdout: expected }
+  })
+}
+
+test "a limit is refused in a file without combinations" with scenarios {
+  with_tool(() => {
+    expect run_command("--rounded -", input: pad + "load wind 3500,2000\nbearing 200\n")
+      == refusal("line 3: a limit is only for combinations, and there are none")
+  })
+}
+
+test "a limit adds the third count even if nothing overloads, and isn't for loads" with scenarios {
+  with_tool(() => {
+    run = run_command(
+      "-",
+      input: pad + "load a 3500,2000\nweight w 1\ncombination c 0*w\nbearing 0.001",
+    )
+    expect run.exit_code == 0 and run.stdout.ends_with("\n2 load checks, 0 failed, 0 overloaded\n")
+  })
+}

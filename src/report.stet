@@ -1,6 +1,6 @@
 // Checks every load and combination on full support and after each washout, and words the results.
 import ./action { Thrust }
-import ./bearing { Bearing, Outcome, outcome_of }
+import ./bearing { Bearing, Limit, Outcome, outcome_of }
 import ./contact { Contact }
 import ./geometry { Point }
 import ./input { Design }
@@ -8,14 +8,18 @@ import ./kern
 import ./polygon { Polygon }
 import ./rows { Style }
 
-// The whole report or a part of it, with the number of load checks that failed there.
-pub type Report { pub readonly text: Text, pub readonly failures: Int }
+// The whole report or a part of it, with the numbers of checks that failed and overloaded there.
+pub type Report {
+  pub readonly text: Text,
+  pub readonly failures: Int,
+  pub readonly overloads: Int = 0,
+}
 
 type Load = MapEntry<Text, Point>
 type Washout = MapEntry<Text, List<Polygon>>
 
 // A combination, with its weight spread over the footing.
-type Combined { name: Text, thrust: Thrust }
+type Combined { name: Text, thrust: Thrust, limit: Limit? }
 
 // No load passes where no ground is left.
 spec fn passes(ground: Contact?, load: Point) -> Bool {
@@ -25,7 +29,7 @@ spec fn passes(ground: Contact?, load: Point) -> Bool {
 // Nor does any combination.
 spec fn outcome_on(ground: Contact?, combined: Combined) -> Outcome {
   contact = ground else return :lifts
-  outcome_of(contact, combined.thrust, none)
+  outcome_of(contact, combined.thrust, combined.limit)
 }
 
 spec fn failures_on(ground: Contact?, loads: [Load], combinations: [Combined]) -> Int {
@@ -43,6 +47,14 @@ spec fn failures_after(washouts: [Washout], design: Design, combinations: [Combi
   )
 }
 
+spec fn overloads_on(ground: Contact?, combinations: [Combined]) -> Int {
+  combinations.count(combined => outcome_on(ground, combined) == :overloads)
+}
+
+spec fn overloads_after(washouts: [Washout], design: Design, combinations: [Combined]) -> Int {
+  washouts.sum(washout => overloads_on(design.footing.contact(washout.value), combinations))
+}
+
 pub fn Report.of(design: Design, style: Style) -> Report {
   spec washouts = design.washouts.entry_list()
   spec intact = design.footing.contact([])
@@ -50,10 +62,12 @@ pub fn Report.of(design: Design, style: Style) -> Report {
   spec checks = (design.loads.size + design.combinations.size) * (1 + washouts.size)
 
   // Every load and combination is checked on full support and after every washout, and each failure
-  // counts once.
+  // or overload counts once.
   claim result.failures
     == failures_on(intact, design.loads.entry_list(), combined)
       + failures_after(washouts, design, combined)
+  claim result.overloads
+    == overloads_on(intact, combined) + overloads_after(washouts, design, combined)
 
   // There's a block for each of those in order, and then the counts.
   claim result.text
@@ -64,7 +78,13 @@ pub fn Report.of(design: Design, style: Style) -> Report {
       + decimal_with_commas(checks)
       + (if checks == 1 { " load check, " } else { " load checks, " })
       + decimal_with_commas(result.failures)
-      + " failed\n"
+      + " failed"
+      + (if combined.any(one => one.limit is not none) {
+        ", " + decimal_with_commas(result.overloads) + " overloaded"
+      } else {
+        ""
+      })
+      + "\n"
 
   full_support = design.footing.contact([])
   combinations = spread_weights(design, full_support)
@@ -91,7 +111,14 @@ pub fn Report.of(design: Design, style: Style) -> Report {
     "load check",
     "load checks",
   )
-  report.text += "{count}, {report.failures.with_commas()} failed\n"
+  report.text += "{count}, {report.failures.with_commas()} failed"
+
+  // Every `bearing` that's accepted gives some combination a limit.
+  if combinations.any(one => one.limit is not none) {
+    report.text += ", {report.overloads.with_commas()} overloaded"
+  }
+
+  report.text += "\n"
   report
 }
 
@@ -102,18 +129,21 @@ fn spread_weights(design: Design, full_support: Contact?) -> List<Combined> {
   claim full_support is some(whole) and every at in 0..given.size {
     result[at].name == given[at].key
       and result[at].thrust == given[at].value.action.on(whole.section)
+      and result[at].limit == given[at].value.limit
   }
 
   base = full_support else panic("a footing's holes leave something of it")
   design.combinations.map((name, combination) => Combined {
     name,
     thrust: combination.action.on(base.section),
+    limit: combination.limit,
   })
 }
 
 fn Report.add(edit self, part: Report) {
   @text += part.text
   @failures += part.failures
+  @overloads += part.overloads
 }
 
 fn check_washout(
@@ -126,6 +156,7 @@ fn check_washout(
   spec ground = design.footing.contact(portions)
   claim design.footing.contact(portions) returns _
   claim result.failures == failures_on(ground, design.loads.entry_list(), combinations)
+  claim result.overloads == overloads_on(ground, combinations)
   claim result == check_case("Washout {name}", ground, design.loads, combinations, style)
 
   check_case("Washout {name}", design.footing.contact(portions), design.loads, combinations, style)
@@ -140,6 +171,7 @@ fn check_case(
 ) -> Report {
   spec entries = loads.entry_list()
   claim result.failures == failures_on(ground, entries, combinations)
+  claim result.overloads == overloads_on(ground, combinations)
   claim result.text
     == title
       + "\n"
@@ -186,7 +218,7 @@ fn describe_ground(ground: Contact?, style: Style) -> Text {
 
 fn check_load(ground: Contact?, name: Str, position: Point, style: Style) -> Report {
   spec word = if passes(ground, position) { "passes" } else { "FAILS" }
-  claim result.failures == Int(not passes(ground, position))
+  claim result.failures == Int(not passes(ground, position)) and result.overloads == 0
   claim result.text.starts_with(
     "  load " + name.bytes + " at " + style.place(position) + " " + word + "\n"
   )
@@ -215,24 +247,29 @@ fn check_combination(ground: Contact?, combined: Combined, style: Style) -> Repo
   spec expected = outcome_on(ground, combined)
   spec heading = "  combination " + combined.name.bytes + " " + expected.word + "\n"
   claim result.failures == Int(expected == :lifts)
+  claim result.overloads == Int(expected == :overloads)
   claim if ground is some(contact) {
     result.text
       == heading
         + describe_thrust(combined.thrust, style)
-        + describe_bearing(Bearing.of(contact, combined.thrust, none), style)
+        + describe_bearing(
+          Bearing.of(contact, combined.thrust, combined.limit),
+          combined.limit,
+          style,
+        )
   } else {
     result.text == heading
   }
 
-  bearing = ground.map(contact => Bearing.of(contact, combined.thrust, none))
+  bearing = ground.map(contact => Bearing.of(contact, combined.thrust, combined.limit))
   outcome = bearing?.outcome else Outcome.lifts
   var text = "  combination {combined.name} {outcome.word}\n"
   if bearing is some(found) {
     text += describe_thrust(combined.thrust, style)
-    text += describe_bearing(found, style)
+    text += describe_bearing(found, combined.limit, style)
   }
 
-  Report { text, failures: Int(outcome == :lifts) }
+  Report { text, failures: Int(outcome == :lifts), overloads: Int(outcome == :overloads) }
 }
 
 fn describe_thrust(thrust: Thrust, style: Style) -> Text {
@@ -248,12 +285,16 @@ fn describe_thrust(thrust: Thrust, style: Style) -> Text {
   text
 }
 
-fn describe_bearing(bearing: Bearing, style: Style) -> Text {
+fn describe_bearing(bearing: Bearing, limit: Limit?, style: Style) -> Text {
   spec least = style.number_row("  least (kPa)", bearing.least)
   claim if bearing.outcome == :lifts {
     result == least.bytes + style.point_rows("  lifts most at", bearing.worst)
   } else {
-    result == least.bytes + style.number_row("  greatest (kPa)", bearing.greatest)
+    result
+      == least.bytes
+        + style.number_row("  greatest (kPa)", bearing.greatest)
+        + (if limit is some(allowed) { style.number_row("  allowed (kPa)", allowed) } else { "" })
+        + style.point_rows("  greatest at", bearing.worst)
   }
 
   var text = style.number_row("  least (kPa)", bearing.least)
@@ -264,5 +305,7 @@ fn describe_bearing(bearing: Bearing, style: Style) -> Text {
   }
 
   text += style.number_row("  greatest (kPa)", bearing.greatest)
+  if limit is some(allowed) { text += style.number_row("  allowed (kPa)", allowed) }
+  text += style.point_rows("  greatest at", bearing.worst)
   text
 }
