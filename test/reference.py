@@ -90,14 +90,18 @@ def twice_area(polygon):
 
 
 def is_mid_side(shapes, point):
-    """For a point on the convex hull, tests whether the ground fills half of a tiny square."""
+    """Tests whether the ground in a tiny square is just what's on one side of a line."""
     reach = Fraction(1, 10 ** 12)
-    covered = 0
+    near = []
     for shape in (shape for shape in shapes if shape[0][0] <= point[0] <= shape[1][0]):
         for axis, sign in (0, 1), (0, -1), (1, 1), (1, -1):
             shape = clip(shape, lambda p: reach - sign * (p[axis] - point[axis]))
-        covered += twice_area(shape)
-    return covered == (2 * reach) ** 2
+        near.append(shape)
+
+    half = (2 * reach) ** 2
+    return sum(map(twice_area, near)) == half and any(
+        half == sum(twice_area(clip(part, lambda p: turn(point, end, p))) for part in near)
+        for shape in near for end in shape if end != point)
 
 
 class Ground:
@@ -122,13 +126,28 @@ class Ground:
         first = kern.index(min(kern))
         self.kern = kern[first:] + kern[:first]
 
-    def pressure_under(self, load):
+    def pressure(self, force, mx, my):
+        """The moments are about the center."""
         cx, cy = self.center
-        ex, ey = load[0] - cx, load[1] - cy
-        stiffness = (self.ixx * self.iyy - self.ixy * self.ixy) / self.area
-        along_x = (ex * self.ixx - ey * self.ixy) / stiffness
-        along_y = (ey * self.iyy - ex * self.ixy) / stiffness
-        return lambda point: 1 + along_x * (point[0] - cx) + along_y * (point[1] - cy)
+        even = force / self.area
+        stiffness = self.ixx * self.iyy - self.ixy * self.ixy
+        along_x = (mx * self.ixx - my * self.ixy) / stiffness
+        along_y = (my * self.iyy - mx * self.ixy) / stiffness
+        return lambda point: even + along_x * (point[0] - cx) + along_y * (point[1] - cy)
+
+    def pressure_under(self, load):
+        return self.pressure(self.area, *(self.area * (p - c) for p, c in zip(load, self.center)))
+
+    @cache
+    def kilopascals(self, total):
+        """Returns each point's pressure, given a force in kN and its moments about the origin."""
+        force, *moments = total
+        pressure = self.pressure(force, *(m - force * c for m, c in zip(moments, self.center)))
+        return {point: pressure(point) * 10 ** 6 for point in self.points}
+
+    def corners_at(self, total, level):
+        return [point for point, pressure in self.kilopascals(total).items()
+                if pressure == level and not is_mid_side(self.shapes, point)]
 
     @cache
     def check(self, load):
@@ -150,9 +169,29 @@ def shown(value, show):
     return f"({show(value[0])}, {show(value[1])})" if isinstance(value, tuple) else show(value)
 
 
-def report(cases, loads, rounded_only):
+def check_combination(ground, total, limit):
+    """Returns the verdict and its rows."""
+    if not ground:
+        return "FAILS", {}
+
+    force, *moments = total
+    pressures = ground.kilopascals(total).values()
+    least, greatest = min(pressures), max(pressures)
+    rows = {"force (kN)": [force],
+            "resultant (mm)": [tuple(m / force for m in moments)] if force > 0 else [],
+            "least (kPa)": [least]}
+    if least < 0:
+        return "FAILS", rows | {"lifts most at": ground.corners_at(total, least)}
+
+    rows |= {"greatest (kPa)": [greatest], "allowed (kPa)": [limit] if limit else []}
+    if limit and greatest > limit:
+        return "OVERLOADS", rows | {"greatest at": ground.corners_at(total, greatest)}
+    return "passes", rows
+
+
+def report(cases, loads, rounded_only, combined=(), has_bearing=False):
     """Returns all that the program should print, and its exit code."""
-    lines, failures = [], 0
+    lines, failures, overloads = [], 0, 0
 
     def add_rows(label, values):
         for value in values:
@@ -181,11 +220,21 @@ def report(cases, loads, rounded_only):
             lines.append(f"  load {name} at {place} {'FAILS' if fails else 'passes'}")
             add_rows("  least pressure", [least] if ground else [])
             add_rows("  lifts most at", lifting)
+
+        for name, total, limit in combined:
+            verdict, rows = check_combination(ground, total, limit)
+            failures += verdict == "FAILS"
+            overloads += verdict == "OVERLOADS"
+            lines.append(f"  combination {name} {verdict}")
+            for label, values in rows.items():
+                add_rows(f"  {label}", values)
         lines.append("")
 
-    checks = len(cases) * len(loads)
+    checks = len(cases) * (len(loads) + len(combined))
     lines.append(f"{checks} load check{'' if checks == 1 else 's'}, {failures} failed")
-    return "".join(line + "\n" for line in lines), min(failures, 1)
+    if has_bearing:
+        lines[-1] += f", {overloads} overloaded"
+    return "".join(line + "\n" for line in lines), min(failures + overloads, 1)
 
 
 def random_polygon(reach, scale):
@@ -224,11 +273,79 @@ def spell(number):
     return random.choice(ways)
 
 
+def random_number():
+    return Fraction(random.randint(-9, 9), random.choice([1, 2, 7, 10]))
+
+
+def add_up(terms):
+    return tuple(sum(factor * total[i] for factor, total in terms) for i in range(3))
+
+
+def force_at(name, size, position):
+    """Returns a statement, with the force and the moments about the origin that it adds."""
+    x, y = position
+    return (f"force {name} {spell(size)}", [position]), (size, size * x, size * y)
+
+
+def weight_on(name, pressure, footing):
+    _, total = force_at(name, pressure * footing.area / 10 ** 6, footing.center)
+    return (f"weight {name} {spell(pressure)}", []), total
+
+
+def random_part(name, footing):
+    """Returns a force, a moment or a weight, all of about the same effect on these footings."""
+    size, pair = random_number(), (random_number(), random_number())
+    kind = random.choice(["force", "moment", "weight"])
+    if kind == "force":
+        return force_at(name, size / 10 ** 6, pair)
+    if kind == "moment":
+        a, b = (moment / 10 ** 9 for moment in pair)
+        return (f"moment {name}", [(a, b)]), (0, 1000 * a, 1000 * b)
+    return weight_on(name, size, footing)
+
+
+def random_combinations(footing, grounds, loads):
+    """Returns shuffled statements, and each combination's name, total and limit in their order."""
+    parts = {name: [random_part(name, footing) for _ in range(random.randint(1, 3))]
+             for name in ("wind", "Wind", "2*ice")}
+    recipes = [{name: random_number() for name in parts}, {"wind": Fraction(0)}]
+
+    # These press evenly on full support, and `dead` is large enough for some mixtures to pass.
+    parts["dead"] = [weight_on("dead", Fraction(100), footing)]
+    recipes += [{"dead": random_number()}, {"dead": Fraction(9), "Wind": random_number()}]
+
+    # These stand where the loads do, and so on or beside the kerns' edges.
+    for name in random.sample(sorted(loads), 3):
+        parts[name] = [force_at(name, Fraction(random.randint(1, 99), 8), loads[name])]
+        recipes.append({name: Fraction(3, 2)})
+
+    actions = {name: add_up([(1, total) for _, total in found]) for name, found in parts.items()}
+    statements = [(statement, None) for found in parts.values() for statement, _ in found]
+    general = random.choice([None, Fraction(random.randint(1, 4000), 4)])
+    if general:
+        statements.append(((f"bearing {spell(general)}", []), None))
+
+    own_share = random.choice([0, 0.6])
+    for at, recipe in enumerate(recipes):
+        total = add_up([(factor, actions[name]) for name, factor in recipe.items()])
+        greatest = max(random.choice(grounds).kilopascals(total).values())
+        limit = general
+        if greatest > 0 and random.random() < own_share:
+            limit = greatest * (1 + random.randint(-1, 1) * Fraction(1, 10 ** 30))
+            statements.append(((f"bearing mix-{at} {spell(limit)}", []), None))
+        terms = "".join(random.choice([" ", "\n"]) + f"{spell(factor)}*{name}"
+                        for name, factor in recipe.items())
+        statements.append(((f"combination mix-{at}{terms}", []), (f"mix-{at}", total, limit)))
+
+    random.shuffle(statements)
+    return [statement for statement, _ in statements], [found for _, found in statements if found]
+
+
 def describe(statements):
     """Lists each shape from a random corner, in a random direction, and sometimes closes it."""
     lines = []
     for start, points in statements:
-        first = random.randrange(len(points))
+        first = random.randrange(len(points) or 1)
         relisted = (points[first:] + points[:first])[::random.choice([1, -1])]
         if len(points) > 1 and random.random() < 0.3:
             relisted.append(relisted[0])
@@ -279,13 +396,21 @@ def check_footing():
     safe_loads = {name: load for name, load in loads.items()
                   if all(ground and ground.check(load)[0] >= 0 for ground in cases.values())}
 
-    # Each run lists the shapes anew, and the last has to exit with 0.
-    for chosen, options in (loads, []), (loads, ["--rounded"]), (safe_loads, []):
+    def compare(chosen, options, added=(), combined=()):
         placed = [(f"load {name}", [position]) for name, position in chosen.items()]
-        result = run(statements + placed, *options)
-        text, exit_code = report(cases, chosen, rounded_only=bool(options))
+        result = run([*added, *statements, *placed], *options)
+        has_bearing = any(start.startswith("bearing") for start, _ in added)
+        text, exit_code = report(cases, chosen, bool(options), combined, has_bearing)
         assert result.stdout == text, f"expected:\n{text}\nprinted:\n{result.stdout}{result.stderr}"
         assert (result.returncode, result.stderr) == (exit_code, "")
+
+    # Each run lists the shapes anew, and the third has to exit with 0.
+    for chosen, options in (loads, []), (loads, ["--rounded"]), (safe_loads, []):
+        compare(chosen, options)
+
+    grounds = list(filter(None, cases.values()))
+    added, combined = random_combinations(cases["Full support"], grounds, loads)
+    compare(safe_loads, random.choice([[], ["--rounded"]]), added, combined)
 
 
 def check_seed(seed):
