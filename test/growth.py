@@ -51,6 +51,13 @@ def check_loads(ground):
     assert loaded.stdout.endswith("10 load checks, 10 failed\n"), loaded.stderr
     assert seconds < 25 * usual, f"took {seconds:.1f} s, but {usual:.1f} s with no loads"
 
+    # A combination has two pressures to find and to reduce, where a load has one.
+    actions = ["weight dead 25", "moment wind 900,70", "bearing 1"]
+    mixes = [f"combination case-{i} 1.35*dead 0.{i}*wind" for i in range(5)]
+    combined, seconds = run(ground + actions + mixes)
+    assert combined.stdout.splitlines()[-1].startswith("10 load checks, "), combined.stderr
+    assert seconds < 50 * usual, f"took {seconds:.1f} s, but {usual:.1f} s with no combinations"
+
 
 random.seed(1)
 check_refusals()
