@@ -78,6 +78,15 @@ pub spec fn presses(section: Section, load: Point, point: Point) -> Bool {
   plane_under(section, load.vector()).dot(point.vector()) >= 0
 }
 
+// The pressure at a point under a load, as a multiple of the average.
+pub spec fn times_average(section: Section, load: Point, point: Point) -> Ratio {
+  height = plane_under(section, load.vector()).dot(point.vector())
+  Ratio {
+    above: height * section.one.value(),
+    below: stiffness(section) * load.scale.value() * point.scale.value(),
+  }
+}
+
 // The pressure in kPa at a point. `Pressure.resisting` ties this to the plane that balances.
 pub spec fn kilopascals(section: Section, thrust: Thrust, point: Point) -> Ratio {
   height = plane_under(section, thrust.vector()).dot(point.vector())
@@ -91,6 +100,10 @@ pub fn Pressure.under(section: Section, load: Point) -> Pressure {
   proved require is_solid(section)
 
   claim result.balances(section, load)
+  claim every point: Point {
+    result.ratio_at(point) == times_average(section, load, point)
+  }
+
   claim every point: Point {
     (result.weighted(point.x, point.y, point.scale) >= 0) == presses(section, load, point)
   }

@@ -32,6 +32,10 @@ pub spec fn Ratio.over(self, other: Ratio) -> Ratio {
 
 pub spec fn whole(number: Int) -> Ratio { Ratio { above: number, below: 1 } }
 
+pub proof fn order_carries_over(a: Ratio, b: Ratio, c: Ratio) {
+  claim if a.is_at_most(b) and b.is_at_most(c) { a.is_at_most(c) }
+}
+
 pub proof fn equals_add_up(a: Ratio, b: Ratio, same_a: Ratio, same_b: Ratio) {
   require a.equals(same_a), b.equals(same_b)
   claim a.plus(b).equals(same_a.plus(same_b))

@@ -3,7 +3,7 @@ import ./action { Thrust }
 import ./bearing { Bearing, Limit, Outcome, outcome_of }
 import ./contact { Contact }
 import ./geometry { Point }
-import ./input { Design }
+import ./input { Combination, Design }
 import ./kern
 import ./polygon { Polygon }
 import ./rows { Style }
@@ -133,11 +133,17 @@ fn spread_weights(design: Design, full_support: Contact?) -> List<Combined> {
   }
 
   base = full_support else panic("a footing's holes leave something of it")
-  design.combinations.map((name, combination) => Combined {
-    name,
-    thrust: combination.action.on(base.section),
-    limit: combination.limit,
-  })
+  var spread = List<Combined>()
+  for at in 0..design.combinations.size {
+    Combination { action, limit } = design.combinations.value_at(at)
+    spread.push(Combined {
+      name: design.combinations.key_at(at),
+      thrust: action.on(base.section),
+      limit,
+    })
+  }
+
+  spread
 }
 
 fn Report.add(edit self, part: Report) {
@@ -177,18 +183,21 @@ fn check_case(
       + "\n"
       + describe_ground(ground, style)
       + entries.flat_map(load => check_load(ground, load.key, load.value, style).text.bytes)
-      + combinations.flat_map(combined => check_combination(ground, combined, style).text.bytes)
+      + check_combinations(ground, combinations, style).text
       + "\n"
 
   var report = Report { text: "{title}\n{describe_ground(ground, style)}", failures: 0 }
+  spec heading = report.text
   for at in 0..loads.size {
     invariant report.failures == failures_on(ground, entries[..at], [])
+    invariant report.text
+      == heading
+        + entries[..at].flat_map(load => check_load(ground, load.key, load.value, style).text.bytes)
 
     report.add(check_load(ground, loads.key_at(at), loads.value_at(at), style))
   }
 
-  for combined in combinations { report.add(check_combination(ground, combined, style)) }
-
+  report.add(check_combinations(ground, combinations, style))
   report.text += "\n"
   report
 }
@@ -241,6 +250,17 @@ fn check_load(ground: Contact?, name: Str, position: Point, style: Style) -> Rep
   }
 
   Report { text, failures: Int(not has_passed) }
+}
+
+fn check_combinations(ground: Contact?, combinations: [Combined], style: Style) -> Report {
+  claim result.failures == failures_on(ground, [], combinations)
+  claim result.overloads == overloads_on(ground, combinations)
+  claim result.text
+    == combinations.flat_map(one => check_combination(ground, one, style).text.bytes)
+
+  var report = Report { text: "", failures: 0 }
+  for combined in combinations { report.add(check_combination(ground, combined, style)) }
+  report
 }
 
 fn check_combination(ground: Contact?, combined: Combined, style: Style) -> Report {
