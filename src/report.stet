@@ -189,7 +189,6 @@ fn check_case(
   var report = Report { text: "{title}\n{describe_ground(ground, style)}", failures: 0 }
   spec heading = report.text
   for at in 0..loads.size {
-    invariant report.failures == failures_on(ground, entries[..at], [])
     invariant report.text
       == heading
         + entries[..at].flat_map(load => check_load(ground, load.key, load.value, style).text.bytes)

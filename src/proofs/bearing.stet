@@ -38,8 +38,10 @@ proof fn stays_pressed(
   sign_is_the_planes(section, thrust, a)
   sign_is_the_planes(section, thrust, b)
   sign_is_the_planes(section, thrust, c)
-  sign_is_the_planes(section, thrust, point)
   plane_stays_up(plane_under(section, thrust.vector()), a, b, c, point)
+
+  // The plane's sign at the point is then the pressure's too.
+  sign_is_the_planes(section, thrust, point)
 }
 
 // The limit less the pressure is a plane too. This is it, apart from a positive factor.
@@ -188,13 +190,6 @@ proof fn verdicts_agree(
         and (if plane.ratio_at(p).is_at_most(verdict.least_pressure.ratio()) {
           plane.ratio_at(p).is_at_most(plane.ratio_at(q))
         })
-    } by {
-      order_carries_over(
-        kilopascals(section, thrust, p),
-        bearing.least.ratio(),
-        kilopascals(section, thrust, q),
-      )
-      order_carries_over(plane.ratio_at(p), verdict.least_pressure.ratio(), plane.ratio_at(q))
     }
   }
 }
