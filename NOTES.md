@@ -1,7 +1,7 @@
 # Notes
 
 ## Open questions about the spec
-None.
+- Should a combination's name be refused if it reads as a term? `combination 1*dead 1.5*wind`, with its name forgotten, is a combination named `1*dead` that has only the wind. It's refused if no other combination names `dead`, and otherwise checked and reported under that name. The rules for names allow a `*`, and `1.2*D+1.6*L` is a likely name, so it's accepted for now.
 
 ## Rules that must always hold
 1. A load passes exactly when no corner has negative pressure.
@@ -41,5 +41,5 @@ None.
 - Decimals have three places, with halves rounded to even. A tiny negative number shows as -0.000.
 - Only the first mistake in the input is reported, and then no report is printed. A statement is judged as a whole, with the lines under it that don't begin with a letter, and a hole only once the outline has been read.
 - Whether an action or a combination is unknown, unused or missing is judged only once the whole file has been read, since a line that can't be read may have been meant to supply it. The earliest such line is then reported, unless a bad hole comes before it. A missing outline comes last.
-- A wrong term or limit is blamed on the line that it's written on, even if its statement began above. A combination that has a load's name is blamed on its own line, whichever comes first.
+- A wrong term, number or name is blamed on the line that it's written on, even if its statement began above. A combination that has a load's name is blamed on its own line, whichever comes first.
 - If a statement tries to go on after a comment line, a wrong word above the comment is the first mistake. Its shape, its number of words and a `bearing`'s only word aren't judged, since the file can't show where it was meant to end.

@@ -1,6 +1,6 @@
 # Where a Footing Lifts
 
-Computes the exact area, center, second moments and kern of an irregular footing, and checks whether each load would lift a corner. It then repeats all of that with portions of the ground washed away. Pressure is assumed to vary as a flat plane.
+Computes the exact area, center, second moments and kern of an irregular footing, and checks whether each load would lift a corner. It checks combinations of real forces too, both for lifting and against what the ground can bear. It then repeats all of that with portions of the ground washed away. Pressure is assumed to vary as a flat plane.
 
 Build it with `stet build`, which writes tmp/main.
 
@@ -8,7 +8,7 @@ Build it with `stet build`, which writes tmp/main.
     tmp/main --rounded examples/pier.txt    # decimals only
     tmp/main - < examples/pier.txt
 
-It exits with 0 if every load passes, 1 if any fails, 2 if the input is wrong, and 3 if the report couldn't be written. A closed pipe, as after `| head`, gives 3 with no message.
+It exits with 0 if every check passes, 1 if any fails or overloads, 2 if the input is wrong, and 3 if the report couldn't be written. A closed pipe, as after `| head`, gives 3 with no message.
 
 ## The input
 
@@ -24,7 +24,7 @@ It exits with 0 if every load passes, 1 if any fails, 2 if the input is wrong, a
 
 - A position is `x,y` in millimeters, with no spaces or thousands separators. A number may be whole, a decimal or a fraction: `1200`, `-12.5`, `4000/3`.
 - A `#` starts a comment, which runs to the end of the line.
-- There's one outline, and any number of holes, loads and washouts. A shape lists its corners in order, either way round, and may go on over several lines.
+- There's one outline, and any number of holes, loads and washouts, and of the statements for [combinations](#combinations). They may come in any order. A shape lists its corners in order, either way round, and may go on over several lines.
 - A statement can't go on after a line that holds only a comment, and the first line that tries to is refused. So to switch a shape off, comment out every line of it. To annotate a long one, use blank lines, or comments after its corners. This can't catch a shape's first line being deleted outright: its other lines then still join the shape above.
 - A load is where the resultant of all the downward forces stands, the footing's own weight included.
 - A washout may reach outside the footing, overlap a hole or cut the support in two. Each is checked by itself, but those with the same name wash away together.
@@ -55,6 +55,75 @@ There's a block for full support, and one for each washout. With `--rounded`, th
 
 Ixx, Iyy and Ixy are the integrals of y², x² and xy, measured from the center. The kern's corners are listed counterclockwise. The least pressure is a multiple of the average over the ground that's left, so 1 is even, and below 0 lifts.
 
+## Combinations
+
+| Statement | Meaning |
+|-|-|
+| `force NAME V X,Y` | V kN downward at X,Y. |
+| `moment NAME A,B` | Moments in kN m. A presses down the side with greater x, and B the side with greater y. |
+| `weight NAME P` | P kPa over the whole footing, less its holes. A washout takes none of it away. |
+| `combination NAME FACTOR*NAME ...` | The sum of one or more actions, each times its factor. The first `*` ends the factor. |
+| `bearing P` | The greatest pressure allowed, in kPa, for every combination. |
+| `bearing NAME P` | One combination's own limit, in place of that one. |
+
+All the forces, moments and weights with one name add up to an *action*. Any number may be zero or negative, except a limit. Plain loads are never checked against a limit.
+
+A moment is named for the way that it moves the resultant, and not for the axis that it turns about. So with 3,600 kN, `moment wind 1800,0` moves it 500 mm toward greater x, and `moment wind 0,-1800` moves it 500 mm toward lesser y.
+
+These are refused:
+- A combination that names an unknown action, or one action twice, or has the name of a load or another combination.
+- An action that no combination names. A factor of 0 counts as naming it.
+- A limit that isn't above 0, is given twice, names no known combination, or is in a file without combinations.
+
+### A worked pier
+
+This is examples/storm.txt:
+
+    # A pier on a pad of 6 m by 4 m.
+    outline 0,0 6000,0 6000,4000 0,4000
+
+    weight dead 25               # a meter of concrete: 600 kN in all
+    force dead 3000 3000,2000    # the column and the deck
+    moment wind 1200,0           # presses down the side at x = 6000
+
+    combination service 1*dead
+    combination storm 1*dead 1.5*wind
+    combination reversed 0.9*dead -1.5*wind
+
+    bearing 200
+    bearing storm 250
+
+    washout scour 5500,0 6000,0 6000,4000 5500,4000
+
+`dead` is 25 kPa × 24 m² + 3,000 kN = 3,600 kN at the center, or 150 kPa everywhere. `storm` adds 1.5 × 1,200 = 1,800 kN m. The pad's section modulus is 4 × 6² / 6 = 24 m³, so that adds 75 kPa at x = 6000, and takes as much from x = 0. With `--rounded`, the block for full support ends like this:
+
+      combination service passes
+        force (kN)      3600
+        resultant (mm)  (3000, 2000)
+        least (kPa)     150
+        greatest (kPa)  150
+        allowed (kPa)   200
+      combination storm passes
+        force (kN)      3600
+        resultant (mm)  (3500, 2000)
+        least (kPa)     75
+        greatest (kPa)  225
+        allowed (kPa)   250
+      combination reversed OVERLOADS
+        force (kN)      3240
+        resultant (mm)  (2444.444, 2000)
+        least (kPa)     60
+        greatest (kPa)  210
+        allowed (kPa)   200
+        greatest at     (0, 0)
+                        (0, 4000)
+
+After the scour, the same 3,600 kN stands on 22 m², and `service` and `storm` overload. The last line is `6 load checks, 0 failed, 3 overloaded`. Each combination counts once in each block, and the third count appears only if the file has a `bearing`.
+
+- The pressure is the flat plane that balances the total force and both moments on the ground that's left, even if that force is zero or upward. `resultant` appears only if it's downward.
+- A combination `FAILS` if any corner has negative pressure. Its rows then end with `least` and `lifts most at`, since a plane understates the greatest pressure once a corner lifts. Where no ground is left, it fails and has no rows.
+- Otherwise it `OVERLOADS` if any corner is above its limit. Otherwise it `passes`, also when it's exactly at the limit or has none.
+
 ## What's proved, and what's tested
 
 The proofs cover every run that finishes. They don't say that a run will finish, and they rely on the library's arithmetic. They stop at three places: reading the text, cutting holes and washouts out of the outline, and rounding and laying out the rows.
@@ -71,14 +140,22 @@ The proofs cover every run that finishes. They don't say that a run will finish,
 - A failure names the corner with the least pressure, along with any that tie with it, and no other.
 - A load passes exactly when it's in the kern or on its edge, which is to say beyond none of the kern's sides.
 
-**Proved of the report,** given the footing, loads and washouts that were read:
-- It has a block for full support and for each washout, and each block has every load, in order.
-- A load's line says "passes" or "FAILS" as its verdict does, and "FAILS" if no ground is left.
-- The area, center, second moments, kern, least pressure and lifting corners above are each given to the rows with the right label. Unless you ask for `--rounded`, the exact form of every one appears in its rows, with x before y, and has the value that was computed.
-- The last line gives the number of checks and of failures. The exit code is 1 if any failed and 0 if none did, unless the output was lost, which gives 3. Input that's refused gives 2, and no report.
+**Proved of each combination,** given its limit and the sum of its terms as they were read, and those same edges:
+- Its weight is spread over the footing's full support, and its force and moments are the same after every washout.
+- The plane of pressure, in kPa, balances that force and both moments, whether the force is downward, zero or upward.
+- It fails exactly when a corner has negative pressure, and otherwise overloads exactly when one is above its limit. If it passes, no point in a triangle of corners is below 0 or above the limit.
+- The least and greatest pressures are those of the corners. A failure or an overload names the worst corner, along with any that tie with it, and no other.
+- If its force is downward, it fails exactly when a load at its resultant does, and names the same corners.
+
+**Proved of the report,** given the footing, loads, combinations and washouts that were read:
+- It has a block for full support and for each washout, and each block has every load and then every combination, in order.
+- A load's line says "passes" or "FAILS" as its verdict does, and a combination's may say "OVERLOADS" too. Both say "FAILS" if no ground is left.
+- The area, center, second moments, kern, least pressure and lifting corners above are each given to the rows with the right label. So are a combination's force, resultant, pressures, limit and worst corners, where they're due. Unless you ask for `--rounded`, the exact form of every one appears in its rows, with x before y, and has the value that was computed.
+- The last line gives the number of checks and of failures, and of overloads if any combination has a limit. The exit code is 1 if any failed or overloaded and 0 if none did, unless the output was lost, which gives 3. Input that's refused gives 2, and no report.
 
 **Checked on every run,** and not proved. The proofs above rest on these, and the program panics, with exit code 101 and no report, if one is false. No known input does that.
 - The edges that were found join up, with no loose end.
+- The footing has some ground under it before any washout.
 - The supported area is positive, and so is the determinant of the pressure's equations.
 - The convex hull of the corners turns left at each of its own, and has the center inside it.
 - A sort left its points in order, and reducing a fraction left no remainder.
@@ -87,11 +164,13 @@ The proofs cover every run that finishes. They don't say that a run will finish,
 - Finding the edges that holes and washouts leave, which includes cutting out the right shapes, storing each shape counterclockwise, and refusing holes that stick out or leave nothing.
 - That each of the kern's listed corners is a real one, and that they go around it once.
 - Reading the file, and which mistake or flaw is named. That includes refusing a statement that goes on after a comment line, and washout names that differ only in capitals.
+- Which statements add up to an action, which actions and factors to a combination, and which limit it gets. Each single conversion, sum and product in that is proved exact.
+- That a file without combinations gets the report that it did before there were any.
 - Lowest terms, on which telling two points apart relies too, and rounding.
 - That the rows show their labels, keep their order and hold nothing more.
 
-test/reference.py compares the whole report, byte for byte, with an independent model's on 300 random footings. Each has several loads, many on or just past the kern's edge, and up to three washouts, with its numbers written in every form that the input allows. The tests in src/ add textbook shapes and generated ones.
+test/reference.py compares the whole report, byte for byte, with an independent model's on 300 random footings. Each has several loads, many on or just past the kern's edge, and up to three washouts, with its numbers written in every form that the input allows. Each is also run with seven combinations, whose forces are downward, zero or upward, and many of whose limits are at or just beside the greatest pressure. The tests in src/ add textbook shapes and generated ones.
 
 ## Speed
 
-There's no limit on sizes. Each support takes a time that grows with the square of the number of corners, and faster if many slanting sides cross, since the fractions then get very long. A round footing with one washout took about a second with 2,000 corners, and 45 seconds with 15,000. With 600 corners, 200 separate washouts took 9 seconds. A million loads on 36 corners took 18 seconds and 360 MB.
+There's no limit on sizes. Each support takes a time that grows with the square of the number of corners, and faster if many slanting sides cross, since the fractions then get very long. A round footing with one washout took about a second with 2,000 corners, and 45 seconds with 15,000. With 600 corners, 200 separate washouts took 9 seconds. A million loads on 36 corners took 18 seconds and 360 MB. A million combinations take about two and a half times as long as that many loads, and 1.4 GB.

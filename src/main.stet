@@ -10,7 +10,8 @@ const bad_input = 2
 const output_lost = 3
 
 // Computes a footing's exact area, center, second moments and kern, and checks whether each load
-// lifts a corner, on full support and after each washout. Pressures are multiples of the average.
+// lifts a corner, on full support and after each washout. A load's pressures are multiples of the
+// average. A combination's are in kPa, and are also checked against what the ground can bear.
 //
 // The file has these statements, with positions in millimeters:
 //
@@ -18,9 +19,29 @@ const output_lost = 3
 //     hole X,Y X,Y X,Y ...
 //     load NAME X,Y
 //     washout NAME X,Y X,Y X,Y ...
+//     force NAME V X,Y
+//     moment NAME A,B
+//     weight NAME P
+//     combination NAME FACTOR*NAME FACTOR*NAME ...
+//     bearing P
+//     bearing NAME P
 //
-// Exits with 0 if every load passes, 1 if any fails, 2 if the input is wrong, and 3 if the report
-// couldn't be written.
+// A force is V kN downward. A moment is in kN m: A presses down the side with greater x, and B the
+// side with greater y. A weight is P kPa over the whole footing, less its holes. All of those with
+// one name add up to an action, and a combination adds up actions, each times its factor. A bearing
+// is the greatest pressure allowed in kPa, for every combination or for the one that it names.
+//
+// This pier has 75 kPa at x = 0 and 225 kPa at x = 6000, so it overloads:
+//
+//     outline 0,0 6000,0 6000,4000 0,4000
+//     weight dead 25
+//     force dead 3000 3000,2000
+//     moment wind 1200,0
+//     combination storm 1*dead 1.5*wind
+//     bearing 200
+//
+// Exits with 0 if every check passes, 1 if any fails or overloads, 2 if the input is wrong, and 3
+// if the report couldn't be written.
 data Options {
   file: cli.FileOrDash,  // the footing's description, or - for standard input
   rounded: Bool,         // print only decimals, and leave out the exact fractions

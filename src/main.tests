@@ -553,3 +553,52 @@ test "a limit adds the third count even if nothing overloads, and isn't for load
     expect run.exit_code == 0 and run.stdout.ends_with("\n2 load checks, 0 failed, 0 overloaded\n")
   })
 }
+
+test "the README's worked pier gives the pressures that it shows" with scenarios {
+  pier = """
+    # A pier on a pad of 6 m by 4 m.
+    outline 0,0 6000,0 6000,4000 0,4000
+
+    weight dead 25               # a meter of concrete: 600 kN in all
+    force dead 3000 3000,2000    # the column and the deck
+    moment wind 1200,0           # presses down the side at x = 6000
+
+    combination service 1*dead
+    combination storm 1*dead 1.5*wind
+    combination reversed 0.9*dead -1.5*wind
+
+    bearing 200
+    bearing storm 250
+
+    washout scour 5500,0 6000,0 6000,4000 5500,4000
+
+    """
+  on_full_support = """
+      combination service passes
+        force (kN)      3600
+        resultant (mm)  (3000, 2000)
+        least (kPa)     150
+        greatest (kPa)  150
+        allowed (kPa)   200
+      combination storm passes
+        force (kN)      3600
+        resultant (mm)  (3500, 2000)
+        least (kPa)     75
+        greatest (kPa)  225
+        allowed (kPa)   250
+      combination reversed OVERLOADS
+        force (kN)      3240
+        resultant (mm)  (2444.444, 2000)
+        least (kPa)     60
+        greatest (kPa)  210
+        allowed (kPa)   200
+        greatest at     (0, 0)
+                        (0, 4000)
+
+    """
+  with_tool(() => {
+    run = run_command("--rounded -", input: pier)
+    expect run.exit_code == 1 and run.stdout.contains(on_full_support)
+    expect run.stdout.ends_with("\n6 load checks, 0 failed, 3 overloaded\n")
+  })
+}
