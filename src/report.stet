@@ -264,7 +264,13 @@ fn check_combinations(ground: Contact?, combinations: [Combined], style: Style) 
 
 fn check_combination(ground: Contact?, combined: Combined, style: Style) -> Report {
   spec expected = outcome_on(ground, combined)
-  spec heading = "  combination " + combined.name.bytes + " " + expected.word + "\n"
+  spec word = match expected {
+    :passes => "passes"
+    :lifts => "FAILS"
+    :overloads => "OVERLOADS"
+  }
+
+  spec heading = "  combination " + combined.name.bytes + " " + word + "\n"
   claim result.failures == Int(expected == :lifts)
   claim result.overloads == Int(expected == :overloads)
   claim if ground is some(contact) {
