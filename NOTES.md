@@ -1,7 +1,7 @@
 # Notes
 
 ## Open questions about the spec
-- Should a combination's name be refused if it reads as a term? `combination 1*dead 1.5*wind`, with its name forgotten, is a combination named `1*dead` that has only the wind. It's refused if no other combination names `dead`, and otherwise checked and reported under that name. The rules for names allow a `*`, and `1.2*D+1.6*L` is a likely name, so it's accepted for now.
+- What should an undercut do on a side whose length is irrational, such as the 45° nose of examples/pier.txt? Its rectangle's inner corners then aren't fractions, so it can't be carried out without rounding them, which rule 4 forbids. For now it's refused, at any depth, with a message that says to write a washout. Level and upright sides always work, and so do slopes such as 3 in 4 or 5 in 12. Should the corners be rounded instead, and if so, how finely and which way?
 
 ## Rules that must always hold
 1. A load passes exactly when no corner has negative pressure.
@@ -15,7 +15,9 @@
 9. No report has two washouts whose names differ only in capital and small letters.
 10. A combination never passes while any point of the ground that's left has pressure below 0 or above its limit.
 11. A combination whose force is downward fails exactly when a load at its resultant does, and names the same corners.
-12. A file with no `force`, `moment`, `weight`, `combination` or `bearing` gets the same report and exit code as it did before those were added.
+12. A file with no `force`, `moment`, `weight`, `combination`, `bearing` or `undercut` gets the same report and exit code as it did before those were added.
+13. An undercut gives the same report as a washout of its rectangle.
+14. A file with no undercut, and no combination whose name is a number, `*` and the whole name of an action, gets the same report and exit code as it did before undercuts were added.
 
 ## Other rules
 - After a washout, the corners that count are those of the ground that's left, including the new ones that the washout cuts. A corner of the footing that hangs over the gap has no pressure, so it isn't checked.
@@ -27,6 +29,7 @@
 - A shape that crosses or touches itself, or lists a corner twice, is refused. It may end by repeating its first corner. If it has several flaws, the same one is named however it's listed.
 - Holes may overlap and touch the outline. A hole that reaches outside it is refused, and so are holes that leave nothing.
 - A washout that misses the footing is allowed, and changes nothing.
+- Two sides of the outline that are in line, with a notch between them, are two sides, so one undercut can't span both. A hole that touches a side doesn't divide it.
 - The footing stays one rigid body, even where its support is in several pieces.
 - A point in the middle of a straight side isn't a corner, and is never named, unless the corner of a hole or a washout touches it there from inside.
 - A load or a force may stand anywhere, even over a hole or outside the outline.
@@ -39,7 +42,8 @@
 - Only a line feed ends a line. A comment that goes on after any other line break, such as a lone carriage return or U+2028, is refused, since what follows could look like a line of its own.
 - Loads, combinations and washouts are reported in the file's order, and tied corners by x and then y.
 - Decimals have three places, with halves rounded to even. A tiny negative number shows as -0.000.
-- Only the first mistake in the input is reported, and then no report is printed. A statement is judged as a whole, with the lines under it that don't begin with a letter, and a hole only once the outline has been read.
-- Whether an action or a combination is unknown, unused or missing is judged only once the whole file has been read, since a line that can't be read may have been meant to supply it. The earliest such line is then reported, unless a bad hole comes before it. A missing outline comes last.
+- Only the first mistake in the input is reported, and then no report is printed. A statement is judged as a whole, with the lines under it that don't begin with a letter, and a hole's or an undercut's place only once the outline has been read.
+- Whether an action or a combination is unknown, unused or missing is judged only once the whole file has been read, since a line that can't be read may have been meant to supply it. The earliest such line is then reported, unless a bad hole, a bad undercut or a lost name comes before it. A missing outline comes last.
+- A combination has lost its name if the name is a term for an action, spelled exactly as that action is. That's judged once both have been read, and the action isn't also reported as unused.
 - A wrong term, number or name is blamed on the line that it's written on, even if its statement began above. A combination that has a load's name is blamed on its own line, whichever comes first.
 - If a statement tries to go on after a comment line, a wrong word above the comment is the first mistake. Its shape, its number of words and a `bearing`'s only word aren't judged, since the file can't show where it was meant to end.
