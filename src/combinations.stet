@@ -9,7 +9,7 @@ pub data Combination { action: Action, limit: Limit? }
 // All the statements that share a name, and the line of the first.
 type ActionDraft { line: Int, total: Action }
 
-type CombinationDraft { line: Int, terms: List<Term> }
+type CombinationDraft { line: Int, name_line: Int, terms: List<Term> }
 type Term { factor: Fraction, action: Word }
 type LimitDraft { line: Int, limit: Limit }
 
@@ -69,7 +69,11 @@ fn Draft.add_combination(edit self, statement: Statement) {
     fail keyword.mistake("a combination needs a term such as 1.5*wind")
   }
 
-  @combinations[name] = CombinationDraft { line: keyword.line, terms }
+  @combinations[name] = CombinationDraft {
+    line: keyword.line,
+    name_line: statement.name().line,
+    terms,
+  }
 }
 
 fn Draft.add_limit(edit self, statement: Statement) {
@@ -106,20 +110,36 @@ fn Word.moments(self) -> Point {
 }
 
 fn Word.term(self) -> Term {
-  if @text.cut('*') is (before, some(name))
-      and Fraction.parse(before) is some(factor)
-      and not name.is_empty()
-      and not name.has(',') {
-    return Term { factor, action: Word { ..self, text: name }.as_name() }
-  }
+  (factor, name) = split_term(@text) else fail @unexpected("a term such as 1.5*wind")
+  Term { factor, action: Word { ..self, text: name }.as_name() }
+}
 
-  fail @unexpected("a term such as 1.5*wind")
+fn split_term(text: Str) -> (Fraction, Str)? {
+  (before, after) = text.cut('*')
+  name = try after
+  if name.is_empty() or name.has(',') { return none }
+  (try Fraction.parse(before), name)
+}
+
+// If a combination's name is left out, its first term takes that place and would go unchecked.
+fn Draft.refuse_lost_names(self) {
+  for name, combination in @combinations {
+    if split_term(name) is some((_, action)) and @actions.has(action) {
+      fail mistake_on(
+        combination.name_line,
+        "a combination needs a name first, and {name} is a term for the action {action}",
+      )
+    }
+  }
 }
 
 // Fails on the earliest line whose name has nothing to match it.
 fn Draft.match_names(self) {
   var unmatched = List<Mistake>(), named = Set<Text>()
-  for _, combination in @combinations {
+  for title, combination in @combinations {
+    // A lost name is the mistake, and not the action that it leaves unused.
+    if split_term(title) is some((_, action)) { named.add(action) }
+
     for term in combination.terms {
       name = term.action
       named.add(name.text)

@@ -60,8 +60,17 @@ pub fn parse(lines: [List<u8>]) -> Design {
 }
 
 fn Draft.add_all(edit self, lines: [List<u8>]) {
-  each_statement(lines, statement => @add(statement))
-  @match_names()
+  var mistakes = List<Mistake>()
+  {
+    each_statement(lines, statement => @add(statement))
+    @match_names()
+  } catch mistake {
+    mistakes.push(mistake)
+  }
+
+  // What was read before that mistake may hold an earlier one, which takes two statements to show.
+  @refuse_lost_names() catch mistake { mistakes.push(mistake) }
+  if mistakes.min_by(mistake => mistake.line) is some(first) { fail first }
 }
 
 fn Draft.add(edit self, statement: Statement) {

@@ -602,3 +602,18 @@ test "the README's worked pier gives the pressures that it shows" with scenarios
     expect run.stdout.ends_with("\n6 load checks, 0 failed, 3 overloaded\n")
   })
 }
+
+test "a combination that has lost its name can't pass without its wind" with scenarios {
+  statements = """
+    force dead 3000 3000,2000
+    moment wind 2500,0
+    combination service 1*dead 1*wind
+    combination 1.5*wind 1*dead
+
+    """
+  with_tool(() => {
+    expect run_command("-", input: pad + statements) == refusal(
+      "line 5: a combination needs a name first, and 1.5*wind is a term for the action wind"
+    )
+  })
+}
