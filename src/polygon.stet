@@ -111,6 +111,17 @@ pub spec fn are_apart(corners: [Point]) -> Bool {
 // Returns the edges, each with the polygon's inside on its left.
 pub fn Polygon.edges(self) -> List<Edge> { edges_around(@corners) }
 
+// Returns the edges as they'd be if no point were listed in the middle of a straight side.
+pub fn Polygon.whole_sides(self) -> List<Edge> {
+  edges = @edges()
+  var bends = List<Point>()
+  for at, edge in edges {
+    if edges[(at + 1) % edges.size].line().side(edge.from) != 0 { bends.push(edge.to) }
+  }
+
+  edges_around(bends)
+}
+
 pub fn edges_around(corners: [Point]) -> List<Edge> {
   claim result == sides_of(corners)
 
@@ -124,6 +135,11 @@ pub fn Edge.line(self) -> Line {
   claim result.vector().is_like(@from.vector().cross(@to.vector()))
 
   Line.through(@from, @to)
+}
+
+// Returns true if the point is on the edge, which includes its ends.
+pub fn Edge.holds(self, point: Point) -> Bool {
+  point == @from or point == @to or (@surrounds(point) and @line().side(point) == 0)
 }
 
 // Sorting finds the same repeat however the corners are listed.

@@ -24,6 +24,11 @@ test "corners are kept counterclockwise from the leftmost" {
   expect Polygon.of(points("4,4 4,0 0,0 0,2 0,4")).corners == points("0,0 4,0 4,4 0,4 0,2")
 }
 
+test "a whole side runs from corner to corner, whatever is listed along it" {
+  notched = Polygon.of(points("0,1 0,0 1,0 2,0 2,1 3,1 3,0 4,0 3,2 2,4 0,4 0,2"))
+  expect notched.whole_sides() == edges_around(points("2,0 2,1 3,1 3,0 4,0 2,4 0,4 0,0"))
+}
+
 type Outcome = kept(List<Point>) | refused(Flaw)
 
 fn outcome(corners: [Point]) -> Outcome {
