@@ -6,6 +6,7 @@ import ./footing { Footing }
 import ./fraction { Fraction }
 import ./geometry { Point }
 import ./polygon { Flaw, Polygon }
+import ./undercut { Depth, Undercut }
 
 part combinations
 
@@ -35,11 +36,16 @@ type Draft {
   general_limit: LimitDraft? = none,
   own_limits: Map<Text, LimitDraft> = Map(),
   washouts: Map<Text, List<Polygon>> = Map(),
+  undercuts: List<UndercutDraft> = [],
   names_by_look: Map<Text, Word> = Map(),
   washouts_by_letters: Map<(Casing, Text), Word> = Map(),
 }
 
-const keywords = "outline, hole, load, washout, force, moment, weight, combination or bearing"
+// It can only join the washout of its name once the outline has been read.
+type UndercutDraft { line: Int, name: Text, undercut: Undercut }
+
+const keywords =
+  "outline, hole, load, washout, undercut, force, moment, weight, combination or bearing"
 
 // Turkish pairs I with ı and İ with i, where other languages pair I with i.
 type Casing = usual | turkish
@@ -70,6 +76,7 @@ fn Draft.add_all(edit self, lines: [List<u8>]) {
 
   // What was read before that mistake may hold an earlier one, which takes two statements to show.
   @refuse_lost_names() catch mistake { mistakes.push(mistake) }
+  @wash_away_undercuts() catch mistake { mistakes.push(mistake) }
   if mistakes.min_by(mistake => mistake.line) is some(first) { fail first }
 }
 
@@ -84,6 +91,16 @@ fn Draft.add(edit self, statement: Statement) {
     "washout" => {
       name = @admit_washout(statement.name())
       @washouts.get_or_insert(name, []).push(parse_polygon(keyword, statement.points(skip: 1)))
+    }
+    "undercut" => {
+      name = @admit_washout(statement.name())
+      @undercuts.push(UndercutDraft {
+        line: keyword.line,
+        name,
+        undercut: parse_undercut(statement),
+      })
+
+      if not @washouts.has(name) { @washouts[name] = [] }  // This keeps its place in the report.
     }
     "load" => {
       name = @admit(statement.name())
@@ -105,6 +122,18 @@ fn Draft.add(edit self, statement: Statement) {
     "combination" => @add_combination(statement)
     "bearing" => @add_limit(statement)
     else => fail keyword.unexpected(keywords)
+  }
+}
+
+fn Draft.wash_away_undercuts(edit self) {
+  outline = @outline else return
+  sides = outline.whole_sides()
+  for draft in @undercuts {
+    rectangle = draft.undercut.rectangle(sides) catch obstacle {
+      fail mistake_on(draft.line, obstacle.reason)
+    }
+
+    @washouts[draft.name].push(rectangle)
   }
 }
 
@@ -214,7 +243,8 @@ fn Statement.name(self) -> Word {
   // A name has no comma, so that a missing one can't swallow the first corner.
   if @operands.first() is some(word) and not word.text.has(',') { return word.as_name() }
 
-  fail @keyword.mistake("a {@keyword.text} needs a name first, with no comma in it")
+  article = if @keyword.text == "undercut" { "an" } else { "a" }
+  fail @keyword.mistake("{article} {@keyword.text} needs a name first, with no comma in it")
 }
 
 fn Word.as_name(self) -> Word {
@@ -253,6 +283,16 @@ fn parse_polygon(keyword: Word, take points: List<Point>) -> Polygon {
   if points is [first, .., last] and first == last { _ = points.pop() }
   Polygon.of(points) catch flaw { fail keyword.mistake("the {keyword.text} {describe(flaw)}") }
 }
+
+fn parse_undercut(statement: Statement) -> Undercut {
+  form = "an undercut has a name, two positions x,y and a depth"
+  ends = statement.operands[1..].first_items(2).map(word => word.point())
+  [one, other] = ends else fail statement.miscounted(form)
+  [depth] = statement.parse_operands(3, word => word.depth()) else fail statement.miscounted(form)
+  Undercut { one, other, depth }
+}
+
+fn Word.depth(self) -> Depth { Depth.of(@number()) else fail @unexpected("a depth above 0") }
 
 fn describe(flaw: Flaw) -> Text {
   match flaw {

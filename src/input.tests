@@ -30,7 +30,8 @@ test "statements come in any order, and may have comments and run over several l
   expect design.washouts["flood"] == [shape("0,0 1,0 0,1"), shape("6,6 5,6 6,5")]
 }
 
-const all_keywords = "outline, hole, load, washout, force, moment, weight, combination or bearing"
+const all_keywords =
+  "outline, hole, load, washout, undercut, force, moment, weight, combination or bearing"
 
 expect complaint("") == "there's no outline"
 expect complaint(square + square) == "line 2: there's already an outline"
@@ -68,6 +69,7 @@ const bad_statements: List<Text> = [
   "load b",
   "hole 5,5 7,5 5,6",
   "hole 1,1 2,2",
+  "undercut u 0,0 6,6 1",
   "load c\u{1} 1,1",
 ]
 
@@ -77,7 +79,7 @@ const stray_lines: List<Text> = ["// The wind", "\u{a0}load d 1,1", "\u{feff}loa
 const bad_lines = bad_statements + stray_lines
 
 test "a bad line is blamed, whatever good statement it follows" {
-  good = each("", "hole 1,1 2,1 1,2", "load a 1,1", "washout a 0,0 1,0 0,1")
+  good = each("", "hole 1,1 2,1 1,2", "load a 1,1", "washout a 0,0 1,0 0,1", "undercut a 0,0 1,0 1")
   bad = bad_lines[each(0..bad_lines.size)]
   expect complaint("{square}{good}\n{bad}\nload z 1,1").starts_with("line 3: ")
 }
@@ -190,6 +192,7 @@ const joinable: List<Text> = [
   "washout b 20,40 8,30 7,20",
   "hole 15,25 4,18 3,15",
   "load c 2,12",
+  "undercut a 0,0 60,0 5",
 ]
 
 test "commenting out a statement's first line changes no other statement" {
@@ -219,6 +222,7 @@ test "a comment line may come before a statement, and before no other word" {
     hole 1,3 1,1 5,1 5,3 4.5,1.5 1.5,1.5
     hole 4,2 2,2 2,6 0,6 0,0 6,0 6,6 4,6 5,3
     washout 1 0,0 1,0 0,1 0,0
+    undercut 1 1,0 5,0 1
     load 2 3,1
     force 3 10 1,1
     moment 3 1,1
@@ -399,6 +403,7 @@ const late_mistakes: List<Text> = [
   "weight unused 1",
   "combination c 1*unknown",
   "bearing unknown 1",
+  "undercut u 0,0 6,6 1",
   "combination 2*w 1*w\nweight w 1",
 ]
 
@@ -469,4 +474,63 @@ test "a lost name is blamed on the line that it's written on, before any later m
   later = (bad_statements + ["combination 1*a 2*b"])[each(0..=bad_statements.size)]
   expect complaint_of("weight a 1\nweight b 1\ncombination\n1*a\n1*b\n{later}")
     .starts_with("line 5: a combination needs a name first")
+}
+
+test "an undercut is read as a washout of its rectangle, before or after the outline" {
+  (first, last) = each((square, ""), ("", square))
+  others = "washout b 0,0 1,0 0,1\nwashout a 0,0 2,0 0,2\n"
+  design = design_of("{first}undercut a 6,1\n6,5 1.5\n{others}undercut b 0,6 6,6 7\n{last}")
+  expect design.washouts.keys() == ["a", "b"]
+  expect design.washouts["a"] == [shape("0,0 2,0 0,2"), shape("6,1 6,5 4.5,5 4.5,1")]
+  expect design.washouts["b"] == [shape("0,0 1,0 0,1"), shape("0,6 6,6 6,-1 0,-1")]
+}
+
+const off_side = "the undercut's points aren't both on one side of the outline"
+
+test "an undercut that can't be carried out is refused, before or after the outline" {
+  form = "an undercut has a name, two positions x,y and a depth"
+  (operands, message) = each(
+    ("", "an undercut needs a name first, with no comma in it"),
+    ("0,0 6,0 1", "an undercut needs a name first, with no comma in it"),
+    ("a 0,0", form),
+    ("a 0,0 6,0", form),
+    ("a 0,0 6,0 1 2", form),
+    ("a 0,0 1", `expected a point such as 1200,-350.5, but found "1"`),
+    ("a 0,0 6,0 6,6 1", `expected a number such as 1200 or -12.5, but found "6,6"`),
+    ("a 0,0 6,0 1 mm", `expected a number such as 1200 or -12.5, but found "mm"`),
+    ("a 0,0 6,0 0.0", `expected a depth above 0, but found "0.0"`),
+    ("a 0,0 6,0 -1/2", `expected a depth above 0, but found "-1/2"`),
+    ("a 1,0 1.0,0 1", "the undercut's two points are the same"),
+    ("a 5,0 6,1 1", off_side),
+    ("a 1,1 2,1 1", off_side),
+  )
+  footing = square + "hole 1,1 2,1 1,2\n"
+  expect complaint("{footing}undercut {operands}") == "line 3: {message}"
+  expect complaint("undercut {operands}\n{footing}") == "line 1: {message}"
+}
+
+expect complaint("outline 0,0 6,0 0,6\nundercut a 6,0 0,6 1")
+  .starts_with("line 2: this side's length isn't a fraction")
+
+expect complaint_of("undercut a\n0,0 6,0\n0") == `line 4: expected a depth above 0, but found "0"`
+expect complaint_of("undercut a\n0,0 6,6\n1") == "line 2: {off_side}"
+expect complaint_of("hole 2,0 4,0 3,1\nundercut a 0,0 6,0 1") == "accepted"
+
+test "an undercut's place is judged once the outline has been read" {
+  stray = "undercut a 0,0 6,6 1\n"
+  expect complaint(stray) == "there's no outline"
+  expect complaint("{stray}laod a 1,1\n{square}").starts_with("line 2: ")
+  expect complaint("{stray}{square}laod a 1,1") == "line 1: {off_side}"
+}
+
+test "an undercut's name follows the rules for a washout's" {
+  (washout, undercut) = ("0,0 1,0 0,1", "0,0 1,0 1")
+  (first, second) = each(
+    ("washout Flood {washout}", "undercut flood {undercut}"),
+    ("undercut Flood {undercut}", "washout flood {washout}"),
+    ("undercut Flood {undercut}", "undercut flood {undercut}"),
+  )
+  expect complaint_of("{first}\n{second}") == recased
+  expect complaint_of("load é 1,1\nundercut e\u{301} {undercut}")
+    .starts_with("line 3: this name looks like the one on line 2")
 }
