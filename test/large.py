@@ -43,3 +43,23 @@ assert result.returncode == 1, result.stderr
 verdicts = re.findall("passes|OVERLOADS|FAILS", result.stdout)
 assert verdicts == ["passes"] * 1270 + ["OVERLOADS"] * 1230 + ["FAILS"] * 500
 assert result.stdout.endswith("\n3,000 load checks, 500 failed, 1,230 overloaded\n")
+
+# A turned square has 1,000 points listed along each side, and 2,000 undercuts, half of one name.
+def turned(x, y):
+    return f"{3 * x - 4 * y}/5,{4 * x + 3 * y}/5"
+
+
+steps = range(0, 10000, 10)
+listed = ([(at, 0) for at in steps] + [(10000, at) for at in steps]
+          + [(10000 - at, 10000) for at in steps] + [(0, 10000 - at) for at in steps])
+with open("square.txt", "w") as file:
+    for at in steps:
+        print(f"undercut strip {turned(at, 0)} {turned(at + 10, 0)} 500", file=file)
+    for at in steps:
+        print(f"undercut deep-{at} {turned(0, 0)} {turned(0, 10000)} {at + 1}", file=file)
+    print("outline", *(turned(x, y) for x, y in listed), file=file)
+
+result = subprocess.run([os.environ["PROGRAM"], "square.txt"], capture_output=True, text=True)
+assert result.returncode == 0, result.stderr
+depths = [0, 500] + [at + 1 for at in steps]
+assert re.findall(r"area \S+ +(.*)", result.stdout) == [f"{10000 * (10000 - d)}" for d in depths]

@@ -5,6 +5,7 @@ The model shares no method with the program. It slices the ground into vertical 
 integrates them by Simpson's rule, takes pressures from the textbook formula for biaxial bending,
 and finds the kern by clipping a box with each corner's condition.
 """
+import math
 import os
 import random
 import subprocess
@@ -413,10 +414,88 @@ def check_footing():
     compare(safe_loads, random.choice([[], ["--rounded"]]), added, combined)
 
 
+def between(a, b, share):
+    return tuple(p + (q - p) * share for p, q in zip(a, b))
+
+
+def undercut_rectangle(outline, a, b, depth):
+    """Returns the rectangle's corners, or else some words of the reason for refusing it."""
+    if a == b:
+        return "the same"
+
+    # A simple outline can't cover a straight stretch with anything but one side.
+    low, high = sorted([a, b])
+    in_line = [sorted(edge) for edge in edges(outline) if all(turn(a, b, p) == 0 for p in edge)]
+    for start, end in sorted(in_line):
+        if start <= low < end:
+            low = end
+    if low < high:
+        return "on one side"
+
+    run, rise = b[0] - a[0], b[1] - a[1]
+    square = run * run + rise * rise
+    length = Fraction(math.isqrt(square.numerator), math.isqrt(square.denominator))
+    if length * length != square:
+        return "can't be exact"
+
+    def beside(point, distance):
+        return point[0] - rise * distance / length, point[1] + run * distance / length
+
+    if not contains(outline, *beside(between(a, b, Fraction(1, 2)), Fraction(1, 10 ** 12))):
+        depth = -depth
+    return [a, b, beside(b, depth), beside(a, depth)]
+
+
+def random_turned_outline():
+    """Lists extra points along the sides, and turns it by an angle that keeps their lengths."""
+    cos, sin, size = random.choice([(1, 0, 1), (3, 4, 5), (-5, 12, 13), (15, -8, 17)])
+    corners = random_polygon(2, 1)
+    listed = [between(a, b, Fraction(step, 3)) for a, b in edges(corners)
+              for step in range(3) if step == 0 or random.random() < 0.3]
+    return [[((x * cos - y * sin) / size, (x * sin + y * cos) / size) for x, y in shape]
+            for shape in (corners, listed)]
+
+
+def check_undercuts():
+    corners, outline = random_turned_outline()
+    holes = [hole for hole in [random_polygon(2, 2)] if not any(trapezoids(hole, [outline]))]
+    footing = [("outline", outline)] + [("hole", hole) for hole in holes]
+    washout = random_polygon(2, 1)
+    portions = [("flood", washout, ("washout flood", washout))]
+    for _ in range(12):
+        # Most stretches are on a side, but some go past its ends or across to another.
+        side = random.choice(edges(corners))
+        a, b = (between(*random.choices([side, random.choice(edges(corners))], [5, 1])[0],
+                        Fraction(random.choice([-1, 0, 0, 1, 2, 3, 5, 6, 6, 7]), 6)) for _ in "ab")
+        name = random.choice(["flood", "scour", "ice"])
+        depth = Fraction(random.randint(1, 9), random.choice([1, 4, 7, 10]))
+        ends = " ".join(f"{spell(x)},{spell(y)}" for x, y in (a, b))
+        statement = f"undercut {name} {ends} {spell(depth)}", []
+        rectangle = undercut_rectangle(outline, a, b, depth)
+        if isinstance(rectangle, str):
+            expect_refusal([statement, *footing], rectangle)
+        else:
+            portions.append((name, rectangle, statement))
+
+    random.shuffle(portions)
+    cases = {"Full support": ground_left(outline, holes)}
+    for name in dict.fromkeys(name for name, _, _ in portions):
+        cuts = [shape for other, shape, _ in portions if other == name]
+        cases[f"Washout {name}"] = ground_left(outline, holes + cuts)
+
+    loads = random_loads(outline, cases.values())
+    statements = [statement for _, _, statement in portions]
+    for shape in footing:
+        statements.insert(random.randint(0, len(statements)), shape)
+    result = run(statements + [(f"load {name}", [position]) for name, position in loads.items()])
+    assert (result.stdout, result.returncode) == report(cases, loads, False), result
+
+
 def check_seed(seed):
     random.seed(seed)
     try:
         check_footing()
+        check_undercuts()
     except Exception as error:
         raise AssertionError(f"failed with seed {seed}") from error
 
