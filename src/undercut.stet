@@ -19,35 +19,25 @@ pub table Obstacle | reason: Str {
 // The sides are the outline's whole ones, each with the footing on its left.
 pub fn Undercut.rectangle(self, sides: [Edge]) -> Polygon {
   if @one == @other { fail Obstacle.same_points }
-  stretch = @stretch_on(sides) else fail Obstacle.off_side
-  inner = shifted_left(stretch, @depth) else fail Obstacle.inexact
-  Polygon.of([stretch.from, stretch.to, inner.to, inner.from]) catch _ {
+  side =
+    sides.first_where(side => side.holds(@one) and side.holds(@other)) else fail Obstacle.off_side
+  step = step_left(side, @depth) else fail Obstacle.inexact
+  Polygon.of([@one, @other, moved(@other, step), moved(@one, step)]) catch _ {
     panic("a rectangle doesn't meet itself")
   }
 }
 
-// Returns the stretch, running the same way as the side that it's on.
-fn Undercut.stretch_on(self, sides: [Edge]) -> Edge? {
-  side = try sides.first_where(side => side.holds(@one) and side.holds(@other))
-  if @one.is_before(@other) == side.from.is_before(side.to) {
-    Edge { from: @one, to: @other }
-  } else {
-    Edge { from: @other, to: @one }
-  }
-}
-
-// Returns none if the edge's length is irrational, since the new ends then are too.
-fn shifted_left(edge: Edge, distance: Depth) -> Edge? {
-  (from, to) = (edge.from, edge.to)
+// Returns none if the side's length is irrational, since the step then is too.
+fn step_left(side: Edge, distance: Depth) -> Point? {
+  (from, to) = (side.from, side.to)
   run = to.x.mul(from.scale).sub(from.x.mul(to.scale))
   rise = to.y.mul(from.scale).sub(from.y.mul(to.scale))
   length = try exact_root(run.mul(run).add(rise.mul(rise)))
-  step = Point(
+  Point(
     rise.neg().mul(distance.numerator),
     run.mul(distance.numerator),
     length.mul(distance.denominator),
   )
-  Edge { from: moved(from, step), to: moved(to, step) }
 }
 
 fn exact_root(square: Integer) -> Integer? {
