@@ -72,7 +72,7 @@ spec fn has_sides_of(one: [Point], other: [Point]) -> Bool {
   every side in sides_of(other) { sides_of(one).has(side) or sides_of(one).has(side.flipped()) }
 }
 
-spec fn have_same_sides(one: [Point], other: [Point]) -> Bool {
+pub spec fn have_same_sides(one: [Point], other: [Point]) -> Bool {
   has_sides_of(one, other) and has_sides_of(other, one)
 }
 
@@ -92,6 +92,10 @@ spec fn Edge.runs_through(self, point: Point) -> Bool {
   turn(@from, @to, point) == 0
     and ((@from.precedes(point) and point.precedes(@to))
       or (@to.precedes(point) and point.precedes(@from)))
+}
+
+pub spec fn Edge.includes(self, point: Point) -> Bool {
+  point == @from or point == @to or @runs_through(point)
 }
 
 spec fn Edge.crosses(self, other: Edge) -> Bool { @separates(other) and other.separates(self) }
@@ -139,7 +143,13 @@ pub fn Edge.line(self) -> Line {
 
 // Returns true if the point is on the edge, which includes its ends.
 pub fn Edge.holds(self, point: Point) -> Bool {
-  point == @from or point == @to or (@surrounds(point) and @line().side(point) == 0)
+  claim result == @includes(point)
+
+  if point == @from or point == @to { return true }
+  if not @surrounds(point) { return false }
+  line = @line()
+  proof side_is_turn(line, @from, @to, point)
+  line.side(point) == 0
 }
 
 // Sorting finds the same repeat however the corners are listed.

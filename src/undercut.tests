@@ -1,4 +1,5 @@
-import ./helpers { number, points, shape }
+import ./helpers { Sketch, number, points, shape }
+import ./region { Region }
 
 fn cut_under(outline: Str, ends: Str, depth: Str) -> Polygon {
   [one, other] = points(ends) else panic("not two points")
@@ -49,4 +50,19 @@ test "corners that would be irrational are never rounded" {
     ("0,0 100000000000000000000,1 0,1", "0,0 100000000000000000000,1"),
   )
   expect cut_under(outline, ends, "1") fails :inexact
+}
+
+// One that went outward would let every load pass as if nothing had been washed away.
+test "an undercut always takes ground, and no level or upright side refuses one" (sketch: Sketch) {
+  outline = sketch.polygon() else return
+  for edge in outline.edges() {
+    undercut = Undercut { one: edge.from, other: edge.to, depth: number("1/1000") }
+    rectangle = undercut.rectangle(outline.whole_sides()) catch :inexact {
+      expect not edge.line().a.is_zero() and not edge.line().b.is_zero()
+      continue
+    }
+
+    expect Region.difference([outline], [rectangle]).corners()
+      != Region.difference([outline], []).corners()
+  }
 }
