@@ -38,7 +38,6 @@ proof fn spelled_out(run: Ratio, rise: Ratio, x: Ratio, y: Ratio, depth: Ratio) 
 
   squares = x.above * x.above + y.above * y.above
   size = x.below * x.below
-  prove x.times(x).plus(y.times(y)) == Ratio { above: squares * size, below: size * size }
   cancels(squares * depth.below * depth.below, depth.above * depth.above * size, size)
 }
 
@@ -63,8 +62,6 @@ proof fn rescaled(
   }
 
   (squares, new_squares) = (x * x + y * y, new_x * new_x + new_y * new_y)
-  prove (new_x * size) * (new_x * size) == (x * new_size) * (x * new_size)
-  prove (new_y * size) * (new_y * size) == (y * new_size) * (y * new_size)
   prove new_squares * size * size == squares * new_size * new_size
   cancels(new_squares * below * below, above * above * new_size * new_size, size * size)
 }
@@ -90,9 +87,6 @@ proof fn quarter_turn_reaches_in(side: Edge, length: Int, depth: Depth) {
   claim reaches_in(quarter_turn(side, length, depth), side, depth)
 
   (x, y) = quarter_turn(side, length, depth)
-  (above, below) = (depth.ratio().above, depth.ratio().below)
-  prove x == Ratio { above: -along.1.above * above, below: below * length }
-  prove y == Ratio { above: along.0.above * above, below: below * length }
   turned_numbers(along.0.above, along.1.above, x, y, length, depth.ratio())
   spelled_out(along.0, along.1, x, y, depth.ratio())
 }
