@@ -24,11 +24,28 @@ It exits with 0 if every check passes, 1 if any fails or overloads, 2 if the inp
 
 - A position is `x,y` in millimeters, with no spaces or thousands separators. A number may be whole, a decimal or a fraction: `1200`, `-12.5`, `4000/3`.
 - A `#` starts a comment, which runs to the end of the line.
-- There's one outline, and any number of holes, loads and washouts, and of the statements for [combinations](#combinations). They may come in any order. A shape lists its corners in order, either way round, and may go on over several lines.
+- There's one outline, and any number of holes, loads, washouts and [undercuts](#undercuts), and of the statements for [combinations](#combinations). They may come in any order. A shape lists its corners in order, either way round, and may go on over several lines.
 - A statement can't go on after a line that holds only a comment, and the first line that tries to is refused. So to switch a shape off, comment out every line of it. To annotate a long one, use blank lines, or comments after its corners. This can't catch a shape's first line being deleted outright: its other lines then still join the shape above.
 - A load is where the resultant of all the downward forces stands, the footing's own weight included.
 - A washout may reach outside the footing, overlap a hole or cut the support in two. Each is checked by itself, but those with the same name wash away together.
 - Two washout names that differ only in capital and small letters, such as `Flood` and `flood` or `érosion` and `ÉROSION`, are refused. This doesn't apply to a load's name. Look-alike letters from different alphabets, such as a Latin and a Cyrillic A, stay different, so names that differ in those are separate washouts.
+
+## Undercuts
+
+    undercut NAME X,Y X,Y DEPTH
+
+This gives a washout as it was measured: the two ends of the stretch that's undercut, in either order, and how many millimeters it reaches in under the footing, square to the side. On a pad of 6 m by 4 m, these two lines give the same report:
+
+    undercut scour 6000,0 6000,4000 500
+    washout scour 6000,0 6000,4000 5500,4000 5500,0
+
+- Both points lie on one side of the outline, and may be its corners. A side runs from corner to corner, whatever points are listed along it. A hole's sides don't count.
+- The rectangle may reach over a hole or out of the footing.
+- In all else it's a washout. Its block is headed `Washout NAME`, its name follows the same rules, and it washes away together with the washouts and undercuts of that name. It may come before the outline.
+
+It's refused if its depth isn't above 0, or if its points are the same or aren't exactly on one side.
+
+It's also refused on a side whose length is irrational, such as one at 45°. The rectangle's inner corners then aren't fractions, and nothing here is rounded before it's printed. Write a `washout` there, with corners that you've rounded yourself. Level and upright sides always work, and so do slopes such as 3 in 4 or 5 in 12.
 
 ## The report
 
@@ -72,6 +89,7 @@ A moment is named for the way that it moves the resultant, and not for the axis 
 
 These are refused:
 - A combination that names an unknown action, or one action twice, or has the name of a load or another combination.
+- A combination whose name is a number, `*` and the whole name of an action, as in `combination 1.5*wind 1*dead`, which has lost its name. A name such as `1.2*D+1.6*L` is allowed.
 - An action that no combination names. A factor of 0 counts as naming it.
 - A limit that isn't above 0, is given twice, names no known combination, or is in a file without combinations.
 
@@ -132,6 +150,10 @@ The proofs cover every run that finishes. They don't say that a run will finish,
 - It's accepted exactly when it has at least three corners, repeats none, and doesn't touch or cross itself. It's then kept with the sides that were listed.
 - Whichever corner is listed first, and whichever way round they go, it's accepted or refused alike, and is stored the same. Everything is computed from that stored form.
 
+**Proved of each undercut,** given its points and depth as they were read, and the sides that were found for the outline:
+- It's refused as having the same points, or as being off the outline's sides, exactly when that's so.
+- If it's carried out, its shape joins the stretch to the two points that are exactly its depth from the stretch's ends, square to the side. They're on the side's left, which is where the footing is if the outline was stored counterclockwise.
+
 **Proved of each support,** given the edges that were found for the ground that's left:
 - The area, center and second moments are exactly what the textbook's formulas for a polygon give for those edges.
 - The corners that are checked are the ends of those edges, all of them and no others.
@@ -156,6 +178,7 @@ The proofs cover every run that finishes. They don't say that a run will finish,
 **Checked on every run,** and not proved. The proofs above rest on these, and the program panics, with exit code 101 and no report, if one is false. No known input does that.
 - The edges that were found join up, with no loose end.
 - The footing has some ground under it before any washout.
+- An undercut's rectangle doesn't touch or cross itself.
 - The supported area is positive, and so is the determinant of the pressure's equations.
 - The convex hull of the corners turns left at each of its own, and has the center inside it.
 - A sort left its points in order, and reducing a fraction left no remainder.
@@ -163,14 +186,15 @@ The proofs cover every run that finishes. They don't say that a run will finish,
 **Only tested:**
 - Finding the edges that holes and washouts leave, which includes cutting out the right shapes, storing each shape counterclockwise, and refusing holes that stick out or leave nothing.
 - That each of the kern's listed corners is a real one, and that they go around it once.
-- Reading the file, and which mistake or flaw is named. That includes refusing a statement that goes on after a comment line, and washout names that differ only in capitals.
+- Reading the file, and which mistake or flaw is named. That includes refusing a statement that goes on after a comment line, washout names that differ only in capitals, and a combination that has lost its name.
+- Finding the outline's sides from corner to corner, that an undercut is refused as inexact only where the side's length is irrational, and that its rectangle joins the washout of its name.
 - Which statements add up to an action, which actions and factors to a combination, and which limit it gets. Each single conversion, sum and product in that is proved exact.
-- That a file without combinations gets the report that it did before there were any.
+- That a file without combinations gets the report that it did before there were any, and likewise one without undercuts.
 - Lowest terms, on which telling two points apart relies too, and rounding.
 - That the rows show their labels, keep their order and hold nothing more.
 
-test/reference.py compares the whole report, byte for byte, with an independent model's on 300 random footings. Each has several loads, many on or just past the kern's edge, and up to three washouts, with its numbers written in every form that the input allows. Each is also run with seven combinations, whose forces are downward, zero or upward, and many of whose limits are at or just beside the greatest pressure. The tests in src/ add textbook shapes and generated ones.
+test/reference.py compares the whole report, byte for byte, with an independent model's on 300 random footings. Each has several loads, many on or just past the kern's edge, and up to three washouts, with its numbers written in every form that the input allows. Each is also run with seven combinations, whose forces are downward, zero or upward, and many of whose limits are at or just beside the greatest pressure. Another 300 footings, most of them turned at an angle, get twelve undercuts each, which have to be carried out or refused as the model says. The tests in src/ add textbook shapes and generated ones.
 
 ## Speed
 
-There's no limit on sizes. Each support takes a time that grows with the square of the number of corners, and faster if many slanting sides cross, since the fractions then get very long. A round footing with one washout took about a second with 2,000 corners, and 45 seconds with 15,000. With 600 corners, 200 separate washouts took 9 seconds. A million loads on 36 corners took 18 seconds and 360 MB. A million combinations take about two and a half times as long as that many loads, and 1.4 GB.
+There's no limit on sizes. Each support takes a time that grows with the square of the number of corners, and faster if many slanting sides cross, since the fractions then get very long. A round footing with one washout took about a second with 2,000 corners, and 45 seconds with 15,000. With 600 corners, 200 separate washouts took 9 seconds. An undercut takes about as long as a washout of its rectangle. A million loads on 36 corners took 18 seconds and 360 MB. A million combinations take about two and a half times as long as that many loads, and 1.4 GB.

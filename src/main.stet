@@ -19,6 +19,7 @@ const output_lost = 3
 //     hole X,Y X,Y X,Y ...
 //     load NAME X,Y
 //     washout NAME X,Y X,Y X,Y ...
+//     undercut NAME X,Y X,Y DEPTH
 //     force NAME V X,Y
 //     moment NAME A,B
 //     weight NAME P
@@ -26,10 +27,15 @@ const output_lost = 3
 //     bearing P
 //     bearing NAME P
 //
+// An undercut is a washout of the rectangle that reaches DEPTH in under the footing, from the
+// stretch between two points on one side of the outline. It's refused on a side whose length is
+// irrational, such as one at 45 degrees, since its corners couldn't be exact.
+//
 // A force is V kN downward. A moment is in kN m: A presses down the side with greater x, and B the
 // side with greater y. A weight is P kPa over the whole footing, less its holes. All of those with
 // one name add up to an action, and a combination adds up actions, each times its factor. A bearing
-// is the greatest pressure allowed in kPa, for every combination or for the one that it names.
+// is the greatest pressure allowed in kPa, for every combination or for the one that it names. A
+// combination's name can't be a term for an action, such as 1.5*wind.
 //
 // This pier has 75 kPa at x = 0 and 225 kPa at x = 6000, so it overloads:
 //

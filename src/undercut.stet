@@ -38,7 +38,7 @@ spec fn Undercut.is_on(self, side: Edge) -> Bool { side.includes(@one) and side.
 
 // The sides are the outline's whole ones, each with the footing on its left.
 pub fn Undercut.rectangle(self, sides: [Edge]) -> Polygon {
-  // It's refused only for a reason that it has, and never carried out away from a side.
+  // It's refused for these two reasons exactly when it has them.
   claim (fails Obstacle.same_points) == (@one == @other)
   claim (fails Obstacle.off_side) == (@one != @other and not any side in sides { @is_on(side) })
 
