@@ -144,35 +144,37 @@ After the scour, the same 3,600 kN stands on 22 m², and `service` and `storm` o
 
 ## What's proved, and what's tested
 
-The proofs cover every run that finishes. They don't say that a run will finish, and they rely on the library's arithmetic. They stop at three places: reading the text, cutting holes and washouts out of the outline, and rounding and laying out the rows.
+The proofs cover every run that finishes. They don't rule out a panic or a very long run, and they rely on the library's arithmetic.
 
-**Proved of each shape,** given the corners that were read:
-- It's accepted exactly when it has at least three corners, repeats none, and doesn't touch or cross itself. It's then kept with the sides that were listed.
+They don't cover reading the file, gathering a combination's terms, cutting holes and washouts out of the outline, or rounding and laying out the rows. Those are only tested, so each rule below holds for what was read and for the ground that was found.
+
+**Proved of each shape:**
+- It's accepted exactly when it has at least three corners, repeats none, and doesn't touch or cross itself. It's then kept with the sides that were listed. A last corner that repeats the first is dropped before this, in reading.
 - Whichever corner is listed first, and whichever way round they go, it's accepted or refused alike, and is stored the same. Everything is computed from that stored form.
 
-**Proved of each undercut,** given its points and depth as they were read, and the sides that were found for the outline:
-- It's refused as having the same points, or as being off the outline's sides, exactly when that's so.
-- If it's carried out, its shape joins the stretch to the two points that are exactly its depth from the stretch's ends, square to the side. They're on the side's left, which is where the footing is if the outline was stored counterclockwise.
+**Proved of each undercut,** given the sides that were found for the outline:
+- It's refused if its points are the same, or aren't both on one side. Neither reason is ever given wrongly.
+- If it's carried out, it's a rectangle with the stretch as one edge, square to the side and exactly as deep as asked. That it goes in under the footing, and not outward, is only tested.
 
-**Proved of each support,** given the edges that were found for the ground that's left:
-- The area, center and second moments are exactly what the textbook's formulas for a polygon give for those edges.
+**Proved of the ground under the footing,** on full support and after each washout:
+- The area, center and second moments are exactly what the textbook's formulas for a polygon give for the ground's edges.
 - The corners that are checked are the ends of those edges, all of them and no others.
 - The plane of pressure balances the load, in force and in both moments.
-- A load passes exactly when no corner has negative pressure. Then nor has any point in a triangle of corners. A load at the center always passes.
+- A load passes exactly when no corner has negative pressure. No point between the corners has any then, either. A load at the center always passes.
 - A failure names the corner with the least pressure, along with any that tie with it, and no other.
 - A load passes exactly when it's in the kern or on its edge, which is to say beyond none of the kern's sides.
 
-**Proved of each combination,** given its limit and the sum of its terms as they were read, and those same edges:
+**Proved of each combination,** given its limit and the sum of its terms:
 - Its weight is spread over the footing's full support, and its force and moments are the same after every washout.
 - The plane of pressure, in kPa, balances that force and both moments, whether the force is downward, zero or upward.
-- It fails exactly when a corner has negative pressure, and otherwise overloads exactly when one is above its limit. If it passes, no point in a triangle of corners is below 0 or above the limit.
+- It fails exactly when a corner has negative pressure, and otherwise overloads exactly when one is above its limit. If it passes, no point between the corners is below 0 or above the limit.
 - The least and greatest pressures are those of the corners. A failure or an overload names the worst corner, along with any that tie with it, and no other.
 - If its force is downward, it fails exactly when a load at its resultant does, and names the same corners.
 
-**Proved of the report,** given the footing, loads, combinations and washouts that were read:
+**Proved of the report:**
 - It has a block for full support and for each washout, and each block has every load and then every combination, in order.
 - A load's line says "passes" or "FAILS" as its verdict does, and a combination's may say "OVERLOADS" too. Both say "FAILS" if no ground is left.
-- The area, center, second moments, kern, least pressure and lifting corners above are each given to the rows with the right label. So are a combination's force, resultant, pressures, limit and worst corners, where they're due. Unless you ask for `--rounded`, the exact form of every one appears in its rows, with x before y, and has the value that was computed.
+- Each result's row contains its exact value, with x before y, unless you ask for `--rounded`. That covers the area, center, second moments, kern, pressures and worst corners, and a combination's force, resultant and limit. The decimals are only tested, and they're all that `--rounded` shows.
 - The last line gives the number of checks and of failures, and of overloads if any combination has a limit. The exit code is 1 if any failed or overloaded and 0 if none did, unless the output was lost, which gives 3. Input that's refused gives 2, and no report.
 
 **Checked on every run,** and not proved. The proofs above rest on these, and the program panics, with exit code 101 and no report, if one is false. No known input does that.
@@ -187,11 +189,13 @@ The proofs cover every run that finishes. They don't say that a run will finish,
 - Finding the edges that holes and washouts leave, which includes cutting out the right shapes, storing each shape counterclockwise, and refusing holes that stick out or leave nothing.
 - That each of the kern's listed corners is a real one, and that they go around it once.
 - Reading the file, and which mistake or flaw is named. That includes refusing a statement that goes on after a comment line, washout names that differ only in capitals, and a combination that has lost its name.
-- Finding the outline's sides from corner to corner, that an undercut is refused as inexact only where the side's length is irrational, and that its rectangle joins the washout of its name.
+- Finding the outline's sides from corner to corner.
+- That a good undercut is carried out unless its side's length is irrational, and that it joins the washout of its name.
 - Which statements add up to an action, which actions and factors to a combination, and which limit it gets. Each single conversion, sum and product in that is proved exact.
 - That a file without combinations gets the report that it did before there were any, and likewise one without undercuts.
-- Lowest terms, on which telling two points apart relies too, and rounding.
-- That the rows show their labels, keep their order and hold nothing more.
+- Rounding, and putting fractions in lowest terms. Telling whether two points are the same relies on lowest terms too.
+- That the rows show their labels, keep their order and hold nothing more, such as a stray sign or digit.
+- The position that a load's line shows.
 
 test/reference.py compares the whole report, byte for byte, with an independent model's on 300 random footings. Each has several loads, many on or just past the kern's edge, and up to three washouts, with its numbers written in every form that the input allows. Each is also run with seven combinations, whose forces are downward, zero or upward, and many of whose limits are at or just beside the greatest pressure. Another 300 footings, most of them turned at an angle, get twelve undercuts each, which have to be carried out or refused as the model says. The tests in src/ add textbook shapes and generated ones.
 
