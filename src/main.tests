@@ -618,6 +618,20 @@ test "a combination that has lost its name can't pass without its wind" with sce
   })
 }
 
+test "a combination can't pass with its first term taken into its name" with scenarios {
+  statements = """
+    force dead 3600 3000,2000
+    moment wind 3000,0
+    combination service 1*dead 1*wind
+
+    """
+  name = each("storm\u{a0}1.5*wind", "storm:1.5*wind", "1.5*Wind")
+  with_tool(() => {
+    expect run_command("--rounded -", input: "{pad}{statements}combination {name} 1*dead\n")
+      == refusal("line 5: expected a combination's name, with no * in it, but found \"{name}\"")
+  })
+}
+
 test "an undercut washes away the strip under a side" with scenarios {
   design = """
     outline 0,0 6000,0 6000,4000 0,4000
