@@ -6,6 +6,9 @@ part of input
 // one.
 pub data Combination { action: Action, limit: Limit? }
 
+// Every term has a *, so none can be taken for a name or a part of one, and go unchecked.
+pub type CombinationName = Text where not it.has('*')
+
 // All the statements that share a name, and the line of the first.
 type ActionDraft { line: Int, total: Action }
 
@@ -169,8 +172,8 @@ fn Draft.match_names(self) {
 }
 
 // The names have to have been matched.
-fn Draft.combine(self) -> Map<Text, Combination> {
-  var combined = Map<Text, Combination>()
+fn Draft.combine(self) -> Map<CombinationName, Combination> {
+  var combined = Map<CombinationName, Combination>()
   for name, combination in @combinations {
     var action = Action.nothing()
     for term in combination.terms {

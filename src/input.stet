@@ -14,7 +14,7 @@ part combinations
 pub data Design {
   footing: Footing,
   loads: Map<Text, Point>,
-  combinations: Map<Text, Combination>,
+  combinations: Map<CombinationName, Combination>,
   washouts: Map<Text, List<Polygon>>,
 }
 
@@ -32,7 +32,7 @@ type Draft {
   holes: List<(Word, Polygon)> = [],
   loads: Map<Text, Point> = Map(),
   actions: Map<Text, ActionDraft> = Map(),
-  combinations: Map<Text, CombinationDraft> = Map(),
+  combinations: Map<CombinationName, CombinationDraft> = Map(),
   general_limit: LimitDraft? = none,
   own_limits: Map<Text, LimitDraft> = Map(),
   washouts: Map<Text, List<Polygon>> = Map(),

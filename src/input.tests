@@ -463,6 +463,35 @@ test "a name that's a term for an action is refused, and the action isn't blamed
     == "line {line}: a combination needs a name first, and {name} is a term for the action {action}"
 }
 
+// Another combination names each action, so that none is refused as unused.
+const two_forces = "force dead 10 3,3\nforce wind 1 3,3\ncombination both 1*dead 1*wind\n"
+
+// The last line is meant to add up to 12 kN.
+fn is_refused_or_whole(last_line: Str) -> Bool {
+  design = design_of(square + two_forces + last_line) catch mistake { return mistake.line == 5 }
+  base = design.footing.contact([]) else panic("there's no footing")
+  design.combinations.value_at(1).action.on(base.section).kilonewtons().exact() == "12"
+}
+
+test "a combination keeps its first term or is refused, whatever comes after its name" {
+  expect is_refused_or_whole("combination storm2*wind 1*dead")
+
+  // Unicode has no whitespace beyond these.
+  for code in 0..=0x3000 {
+    char = Char.of(u32(code)) else panic("these are all characters")
+    expect (code, is_refused_or_whole("combination storm{char}2*wind 1*dead")) == (code, true)
+  }
+}
+
+test "a combination with no name is refused, however its first term is mistyped" {
+  term = "2*wind"
+  at = each(0..=term.size)
+  typed = each("", "W", "-", "\u{2212}", "\u{a0}", "\u{200b}")
+  end = if at < term.size and term[at] != '*' { at + each(0, 1) } else { at }
+  expect complaint_of("{two_forces}combination {term[..at]}{typed}{term[end..]} 1*dead")
+    .starts_with("line 5: ")
+}
+
 test "any other name may have a star" {
   name =
     each("1.2*D+1.6*L", "1*d", "1*D2", "1*2*D", "x*D", "1/0*D", "*D", "1*", "D*1", "1*P", "1*c")
