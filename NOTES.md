@@ -17,7 +17,8 @@
 11. A combination whose force is downward fails exactly when a load at its resultant does, and names the same corners.
 12. A file with no `force`, `moment`, `weight`, `combination`, `bearing` or `undercut` gets the same report and exit code as it did before those were added.
 13. An undercut gives the same report as a washout of its rectangle.
-14. A file with no undercut, and no combination whose name is a number, `*` and the whole name of an action, gets the same report and exit code as it did before undercuts were added.
+14. A file with no undercut that's still accepted gets the same report and exit code as it did before undercuts were added.
+15. No word that holds a `*` is ever taken as a combination's name.
 
 ## Other rules
 - After a washout, the corners that count are those of the ground that's left, including the new ones that the washout cuts. A corner of the footing that hangs over the gap has no pressure, so it isn't checked.
@@ -33,7 +34,7 @@
 - The footing stays one rigid body, even where its support is in several pieces.
 - A point in the middle of a straight side isn't a corner, and is never named, unless the corner of a hole or a washout touches it there from inside.
 - A load or a force may stand anywhere, even over a hole or outside the outline.
-- A name is one word with no comma, # or control character, so a comment after one needs a space first. No two loads or combinations have the same name.
+- A name is one word with no comma, # or control character, so a comment after one needs a space first. Any but a combination's may have a `*`. No two loads or combinations have the same name.
 - An action may share its name with a load, a combination or a washout. A combination adds up only actions, and never loads or other combinations.
 - Capitals matter in the names of actions and combinations, so `Dead` and `dead` are two actions.
 - A `bearing` with one word gives the limit for every combination, even if one is named by that number. A combination's own limit may be above or below that one.
@@ -43,7 +44,6 @@
 - Loads, combinations and washouts are reported in the file's order, and tied corners by x and then y.
 - Decimals have three places, with halves rounded to even. A tiny negative number shows as -0.000.
 - Only the first mistake in the input is reported, and then no report is printed. A statement is judged as a whole, with the lines under it that don't begin with a letter, and a hole's or an undercut's place only once the outline has been read.
-- Whether an action or a combination is unknown, unused or missing is judged only once the whole file has been read, since a line that can't be read may have been meant to supply it. The earliest such line is then reported, unless a bad hole, a bad undercut or a lost name comes before it. A missing outline comes last.
-- A combination has lost its name if the name is a term for an action, spelled exactly as that action is. That's judged once both have been read, and the action isn't also reported as unused.
+- Whether an action or a combination is unknown, unused or missing is judged only once the whole file has been read, since a line that can't be read may have been meant to supply it. The earliest such line is then reported, unless a bad hole or a bad undercut comes before it. A missing outline comes last.
 - A wrong term, number or name is blamed on the line that it's written on, even if its statement began above. A combination that has a load's name is blamed on its own line, whichever comes first.
 - If a statement tries to go on after a comment line, a wrong word above the comment is the first mistake. Its shape, its number of words and a `bearing`'s only word aren't judged, since the file can't show where it was meant to end.

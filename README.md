@@ -89,7 +89,7 @@ A moment is named for the way that it moves the resultant, and not for the axis 
 
 These are refused:
 - A combination that names an unknown action, or one action twice, or has the name of a load or another combination.
-- A combination whose name is a number, `*` and the whole name of an action, as in `combination 1.5*wind 1*dead`, which has lost its name. A name such as `1.2*D+1.6*L` is allowed.
+- A combination whose name has a `*`, as in `combination 1.5*wind 1*dead`, since its first term may have been taken into its name. Write `1.2D+1.6L` for `1.2*D+1.6*L`.
 - An action that no combination names. A factor of 0 counts as naming it.
 - A limit that isn't above 0, is given twice, names no known combination, or is in a file without combinations.
 
@@ -188,7 +188,7 @@ They don't cover reading the file, gathering a combination's terms, cutting hole
 **Only tested:**
 - Finding the edges that holes and washouts leave, which includes cutting out the right shapes, storing each shape counterclockwise, and refusing holes that stick out or leave nothing.
 - That each of the kern's listed corners is a real one, and that they go around it once.
-- Reading the file, and which mistake or flaw is named. That includes refusing a statement that goes on after a comment line, washout names that differ only in capitals, and a combination that has lost its name.
+- Reading the file, and which mistake or flaw is named. That includes refusing a statement that goes on after a comment line, washout names that differ only in capitals, and a combination's name that has a `*`.
 - Finding the outline's sides from corner to corner.
 - That a good undercut is carried out unless its side's length is irrational, and that it joins the washout of its name.
 - Which statements add up to an action, which actions and factors to a combination, and which limit it gets. Each single conversion, sum and product in that is proved exact.

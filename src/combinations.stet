@@ -12,7 +12,7 @@ pub type CombinationName = Text where not it.has('*')
 // All the statements that share a name, and the line of the first.
 type ActionDraft { line: Int, total: Action }
 
-type CombinationDraft { line: Int, name_line: Int, terms: List<Term> }
+type CombinationDraft { line: Int, terms: List<Term> }
 type Term { factor: Fraction, action: Word }
 type LimitDraft { line: Int, limit: Limit }
 
@@ -53,7 +53,9 @@ fn parse_weight(statement: Statement) -> Action {
 
 fn Draft.add_combination(edit self, statement: Statement) {
   keyword = statement.keyword
-  name = @admit(statement.name())
+  title = statement.name()
+  name = CombinationName.of(@admit(title))
+    else fail title.unexpected("a combination's name, with no * in it")
   if @loads.has(name) { fail keyword.mistake("there's already a load named {name}") }
   if @combinations.has(name) {
     fail keyword.mistake("there's already a combination named {name}")
@@ -72,11 +74,7 @@ fn Draft.add_combination(edit self, statement: Statement) {
     fail keyword.mistake("a combination needs a term such as 1.5*wind")
   }
 
-  @combinations[name] = CombinationDraft {
-    line: keyword.line,
-    name_line: statement.name().line,
-    terms,
-  }
+  @combinations[name] = CombinationDraft { line: keyword.line, terms }
 }
 
 fn Draft.add_limit(edit self, statement: Statement) {
@@ -124,25 +122,10 @@ fn split_term(text: Str) -> (Fraction, Str)? {
   (try Fraction.parse(before), name)
 }
 
-// If a combination's name is left out, its first term takes that place and would go unchecked.
-fn Draft.refuse_lost_names(self) {
-  for name, combination in @combinations {
-    if split_term(name) is some((_, action)) and @actions.has(action) {
-      fail mistake_on(
-        combination.name_line,
-        "a combination needs a name first, and {name} is a term for the action {action}",
-      )
-    }
-  }
-}
-
 // Fails on the earliest line whose name has nothing to match it.
 fn Draft.match_names(self) {
   var unmatched = List<Mistake>(), named = Set<Text>()
-  for title, combination in @combinations {
-    // A lost name is the mistake, and not the action that it leaves unused.
-    if split_term(title) is some((_, action)) { named.add(action) }
-
+  for _, combination in @combinations {
     for term in combination.terms {
       name = term.action
       named.add(name.text)

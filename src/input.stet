@@ -75,7 +75,6 @@ fn Draft.add_all(edit self, lines: [List<u8>]) {
   }
 
   // What was read before that mistake may hold an earlier one, which takes two statements to show.
-  @refuse_lost_names() catch mistake { mistakes.push(mistake) }
   @wash_away_undercuts() catch mistake { mistakes.push(mistake) }
   if mistakes.min_by(mistake => mistake.line) is some(first) { fail first }
 }

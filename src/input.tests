@@ -70,6 +70,7 @@ const bad_statements: List<Text> = [
   "hole 5,5 7,5 5,6",
   "hole 1,1 2,2",
   "undercut u 0,0 6,6 1",
+  "combination 2*w 1*w",
   "load c\u{1} 1,1",
 ]
 
@@ -404,7 +405,6 @@ const late_mistakes: List<Text> = [
   "combination c 1*unknown",
   "bearing unknown 1",
   "undercut u 0,0 6,6 1",
-  "combination 2*w 1*w\nweight w 1",
 ]
 
 test "of two mistakes that only the whole file shows, the earlier is reported" {
@@ -453,14 +453,17 @@ expect complaint_of("bearing 1\nbearing 1")
 
 expect complaint_of("bearing c 1\nbearing c 1") == "line 3: there's already a limit for c"
 
+fn starred(line: Int, name: Str) -> Text {
+  "line {line}: expected a combination's name, with no * in it, but found \"{name}\""
+}
+
 test "a name that's a term for an action is refused, and the action isn't blamed as unused" {
   action = each("wind", "2*ice", "D+1.6*L", "7")
   name = "{each("1", "1.5", "-.5", "+2/3", "0")}*{action}"
   (lost, weight) = ("combination {name} 1*dead\n", "weight {action} 1\n")
   (statements, line) = each((lost + weight, 2), (weight + lost, 3))
   other_use = each("", "combination c 1*{action}")
-  expect complaint_of("{statements}weight dead 1\n{other_use}")
-    == "line {line}: a combination needs a name first, and {name} is a term for the action {action}"
+  expect complaint_of("{statements}weight dead 1\n{other_use}") == starred(line, name)
 }
 
 // Another combination names each action, so that none is refused as unused.
@@ -492,17 +495,17 @@ test "a combination with no name is refused, however its first term is mistyped"
     .starts_with("line 5: ")
 }
 
-test "any other name may have a star" {
+test "no other name of a combination may have a star, though a load's or a washout's may" {
   name =
     each("1.2*D+1.6*L", "1*d", "1*D2", "1*2*D", "x*D", "1/0*D", "*D", "1*", "D*1", "1*P", "1*c")
   others = "weight D 1\nweight L 1\nload P 1,1\ncombination c 1*D"
-  expect design_of("{square}{others}\ncombination {name} 1*L").combinations.keys() == ["c", name]
+  expect complaint_of("{others}\ncombination {name} 1*L") == starred(6, name)
+  expect complaint_of("load {name} 1,1\nwashout {name} 0,0 1,0 0,1") == "accepted"
 }
 
 test "a lost name is blamed on the line that it's written on, before any later mistake" {
   later = (bad_statements + ["combination 1*a 2*b"])[each(0..=bad_statements.size)]
-  expect complaint_of("weight a 1\nweight b 1\ncombination\n1*a\n1*b\n{later}")
-    .starts_with("line 5: a combination needs a name first")
+  expect complaint_of("weight a 1\nweight b 1\ncombination\n1*a\n1*b\n{later}") == starred(5, "1*a")
 }
 
 test "an undercut is read as a washout of its rectangle, before or after the outline" {

@@ -612,9 +612,8 @@ test "a combination that has lost its name can't pass without its wind" with sce
 
     """
   with_tool(() => {
-    expect run_command("-", input: pad + statements) == refusal(
-      "line 5: a combination needs a name first, and 1.5*wind is a term for the action wind"
-    )
+    expect run_command("-", input: pad + statements)
+      == refusal(`line 5: expected a combination's name, with no * in it, but found "1.5*wind"`)
   })
 }
 
@@ -731,7 +730,7 @@ test "undercuts and washouts of one name wash away together" with scenarios {
     weight D 25
     force D 2400 3000,2000
     force L 600 3000,2000
-    combination 1.2*D+1.6*L 1.2*D 1.6*L
+    combination 1.2D+1.6L 1.2*D 1.6*L
     bearing 300
     undercut flood 6000,4000 6000,0 500
     undercut flood 0,0 6000,0 250
@@ -749,7 +748,7 @@ test "undercuts and washouts of one name wash away together" with scenarios {
                         (2917.241, 1311.782)
                         (3910.008, 2000)
                         (2917.241, 2688.218)
-      combination 1.2*D+1.6*L passes
+      combination 1.2D+1.6L passes
         force (kN)      4536
         resultant (mm)  (2987.302, 2000)
         least (kPa)     181.719
@@ -767,7 +766,7 @@ test "undercuts and washouts of one name wash away together" with scenarios {
                         (3587.529, 2133.144)
                         (2692.084, 2766.296)
                         (2155.808, 2390.319)
-      combination 1.2*D+1.6*L OVERLOADS
+      combination 1.2D+1.6L OVERLOADS
         force (kN)      4536
         resultant (mm)  (2987.302, 2000)
         least (kPa)     103.933
@@ -781,6 +780,8 @@ test "undercuts and washouts of one name wash away together" with scenarios {
   with_tool(() => {
     expect run_command("--rounded -", input: design)
       == CommandResult { exit_code: 1, stdout: expected }
+    expect run_command("--rounded -", input: design.replace("1.2D+1.6L", "1.2*D+1.6*L"))
+      == refusal(`line 6: expected a combination's name, with no * in it, but found "1.2*D+1.6*L"`)
   })
 }
 
