@@ -362,6 +362,14 @@ test "an unknown action is refused, and so is one that no combination names" wit
   })
 }
 
+test "a mistyped term is blamed, and not the actions that it leaves unused" with scenarios {
+  statements = "force dead 3600 3000,2000\nmoment wind 3000,0\ncombination storm 1*dead+1.5*wind\n"
+  with_tool(() => {
+    expect run_command("--rounded -", input: pad + statements)
+      == refusal("line 4: there's no force, moment or weight named dead+1.5*wind")
+  })
+}
+
 test "a combination's own limit replaces the general one, and may be reached" with scenarios {
   design = """
     outline 0,0 6000,0 6000,4000 0,4000
