@@ -420,6 +420,35 @@ test "a misspelled statement is blamed, and not the name that it leaves unmatche
   expect complaint_of("weight a 1\ncombinaton c 1*a").starts_with("line 3: ")
 }
 
+// Each ? follows a name that another line supplies. Without them, this is accepted.
+const cross_referenced: List<Text> = [
+  "force dead 9 3,3",
+  "moment wind 1,0",
+  "weight ice 1",
+  "combination calm 1*dead?",
+  "combination storm 1.5*wind? 1*ice? 1*dead?",
+  "bearing calm? 200",
+  "bearing storm? 300",
+]
+
+test "a name that's mistyped where it's used is blamed there, in any order of lines" (
+  swaps: List<(u8, u8)>,
+) {
+  var lines = cross_referenced
+  for (one, other) in swaps { lines.swap(one % lines.size, other % lines.size) }
+  text = lines.join("\n")
+  expect complaint_of(text.replace("?", "")) == "accepted"
+
+  for at, byte in text.bytes {
+    if byte != '?' { continue }
+
+    for slip in ["s", "+1*dead", ";"] {
+      mistyped = "{text[..at]}{slip}{text[at..]}".replace("?", "")
+      expect complaint_of(mistyped).starts_with("line {2 + text[..at].count("\n")}: there's no ")
+    }
+  }
+}
+
 fn limits_of(statements: Str) -> Text {
   design = design_of("{square}{statements}\nweight a 1\ncombination c 1*a\ncombination 7 1*a")
   design.combinations
