@@ -124,34 +124,51 @@ fn split_term(text: Str) -> (Fraction, Str)? {
 
 // Fails on the earliest line whose name has nothing to match it.
 fn Draft.match_names(self) {
-  var unmatched = List<Mistake>(), named = Set<Text>()
-  for _, combination in @combinations {
-    for term in combination.terms {
-      name = term.action
-      named.add(name.text)
-      if not @actions.has(name.text) {
-        unmatched.push(name.mistake("there's no force, moment or weight named {name.text}"))
-      }
-    }
-  }
-
-  for name, action in @actions {
-    if not named.has(name) {
-      unmatched.push(mistake_on(action.line, "no combination names the action {name}"))
-    }
-  }
-
-  for name, own in @own_limits {
-    if not @combinations.has(name) {
-      unmatched.push(mistake_on(own.line, "there's no combination named {name}"))
-    }
-  }
+  // A name that's unknown may be a slip for one that then seems to be left out.
+  var unmatched = @unknown_names()
+  if unmatched.is_empty() { unmatched = @unused_actions() }
 
   if @general_limit is some(general) and @combinations.is_empty() {
     unmatched.push(mistake_on(general.line, "a limit is only for combinations, and there are none"))
   }
 
   if unmatched.min_by(mistake => mistake.line) is some(first) { fail first }
+}
+
+fn Draft.unknown_names(self) -> List<Mistake> {
+  var unknown = List<Mistake>()
+  for _, combination in @combinations {
+    for term in combination.terms {
+      name = term.action
+      if not @actions.has(name.text) {
+        unknown.push(name.mistake("there's no force, moment or weight named {name.text}"))
+      }
+    }
+  }
+
+  for name, own in @own_limits {
+    if not @combinations.has(name) {
+      unknown.push(mistake_on(own.line, "there's no combination named {name}"))
+    }
+  }
+
+  unknown
+}
+
+fn Draft.unused_actions(self) -> List<Mistake> {
+  var named = Set<Text>()
+  for _, combination in @combinations {
+    for term in combination.terms { named.add(term.action.text) }
+  }
+
+  var unused = List<Mistake>()
+  for name, action in @actions {
+    if not named.has(name) {
+      unused.push(mistake_on(action.line, "no combination names the action {name}"))
+    }
+  }
+
+  unused
 }
 
 // The names have to have been matched.

@@ -407,12 +407,25 @@ const late_mistakes: List<Text> = [
   "undercut u 0,0 6,6 1",
 ]
 
-test "of two mistakes that only the whole file shows, the earlier is reported" {
+test "of two mistakes that only the whole file shows, the earlier is reported, as a rule" {
   var mistakes = late_mistakes + ["hole 0,0 6,0 6,6 0,6"]
   earlier = mistakes.remove(each(0..mistakes.size))
   later = mistakes[each(0..mistakes.size)]
   expect complaint_of(earlier) != "accepted"
-  expect complaint_of("{earlier}\n{later}") == complaint_of(earlier)
+
+  // An unused action gives way to an unknown name.
+  blamed = if earlier.contains("unused") and later.contains("unknown") {
+    "\n{later}"
+  } else {
+    earlier
+  }
+
+  expect complaint_of("{earlier}\n{later}") == complaint_of(blamed)
+}
+
+test "a mistake between an unused action and an unknown name is reported" {
+  between = each("hole 5,5 7,5 5,6", "undercut u 0,0 6,6 1", "bearing 200")
+  expect complaint_of("weight unused 1\n{between}\nbearing unknown 1").starts_with("line 3: ")
 }
 
 test "a misspelled statement is blamed, and not the name that it leaves unmatched" {
