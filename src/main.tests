@@ -545,6 +545,20 @@ test "pressures are exact, and a combination fails where no ground is left" with
   })
 }
 
+test "a combination whose limit was forgotten doesn't pass at any pressure" with scenarios {
+  statements = """
+    force dead 3600 3000,2000
+    combination a 1*dead
+    combination b 9*dead
+    bearing a 200
+
+    """
+  with_tool(() => {
+    expect run_command("--rounded -", input: pad + statements)
+      == refusal("line 4: the combination b needs a limit, since the file has a bearing")
+  })
+}
+
 test "a limit is refused in a file without combinations" with scenarios {
   with_tool(() => {
     expect run_command("--rounded -", input: pad + "load wind 3500,2000\nbearing 200\n")
