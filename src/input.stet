@@ -11,12 +11,15 @@ import ./undercut { Depth, Undercut }
 part combinations
 
 // The loads, combinations and washouts are by name, in the file's order.
-pub data Design {
-  footing: Footing,
-  loads: Map<Text, Point>,
-  combinations: Map<CombinationName, Combination>,
-  washouts: Map<Text, List<Polygon>>,
+pub type Design {
+  pub readonly footing: Footing,
+  pub readonly loads: Map<Text, Point>,
+  pub readonly combinations: Map<CombinationName, Combination>,
+  pub readonly washouts: Map<Text, List<Polygon>>,
 }
+  // A report that counts overloads leaves no combination out of that count.
+  claim (every _, combination in @combinations { combination.limit is not none })
+    or (every _, combination in @combinations { combination.limit is none })
 
 // A mistake of the whole file counts as coming after every line.
 pub data Mistake { message: Text, line: Int = Int.max_value() }

@@ -475,6 +475,28 @@ expect limits_of("bearing 7\n  0.5") == "none 1/2"
 expect limits_of("bearing c 300\nbearing 200") == "300 200"
 expect limits_of("bearing 200\nbearing c 100") == "100 200"
 
+fn unlimited(line: Int, name: Str) -> Text {
+  "line {line}: the combination {name} needs a limit, since the file has a bearing"
+}
+
+test "with any bearing, each combination gets a limit, or the first without one is blamed" (
+  has_own: List<Bool>,
+  has_general: Bool,
+) {
+  var statements = "weight w 1\ncombination limited 1*w\nbearing limited 1\n"
+  for at in 0..has_own.size { statements += "combination\n{at} 1*w\n" }
+  for at, is_given in has_own {
+    if is_given { statements += "bearing {at} 1\n" }
+  }
+
+  if has_general { statements += "bearing 2" }
+  if not has_general and has_own.find(false) is some(at) {
+    expect complaint_of(statements) == unlimited(5 + 2 * at, "{at}")
+  } else {
+    expect design_of(square + statements).combinations.all((_, found) => found.limit is not none)
+  }
+}
+
 test "a limit that's malformed, isn't above 0 or names no combination is refused" {
   (statement, message) = each(
     ("bearing", "a bearing has one number, which may follow a combination's name"),
