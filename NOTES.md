@@ -19,6 +19,7 @@
 13. An undercut gives the same report as a washout of its rectangle.
 14. A file with no undercut that's still accepted gets the same report and exit code as it did before undercuts were added.
 15. No word that holds a `*` is ever taken as a combination's name.
+16. In a report, either every combination has a limit or none has.
 
 ## Other rules
 - After a washout, the corners that count are those of the ground that's left, including the new ones that the washout cuts. A corner of the footing that hangs over the gap has no pressure, so it isn't checked.
@@ -44,6 +45,6 @@
 - Loads, combinations and washouts are reported in the file's order, and tied corners by x and then y.
 - Decimals have three places, with halves rounded to even. A tiny negative number shows as -0.000.
 - Only the first mistake in the input is reported, and then no report is printed. A statement is judged as a whole, with the lines under it that don't begin with a letter, and a hole's or an undercut's place only once the outline has been read.
-- Whether an action or a combination is unknown, unused or missing is judged only once the whole file has been read, since a line that can't be read may have been meant to supply it. The earliest such line is then reported, unless a bad hole or a bad undercut comes before it. An unused action is reported only if no term and no `bearing` has an unknown name. A missing outline comes last.
-- A wrong term, number or name is blamed on the line that it's written on, even if its statement began above. A combination that has a load's name is blamed on its own line, whichever comes first.
+- Whether an action, a combination or a limit is unknown, unused or missing is judged only once the whole file has been read, since a line that can't be read may have been meant to supply it. The earliest such line is then reported, unless a bad hole or a bad undercut comes before it. A missing outline comes last.
+- A wrong term, number or name is blamed on the line that it's written on, even if its statement began above. A combination that has a load's name is blamed on its own line, whichever comes first. One that lacks a limit is blamed on the line that it begins on.
 - If a statement tries to go on after a comment line, a wrong word above the comment is the first mistake. Its shape, its number of words and a `bearing`'s only word aren't judged, since the file can't show where it was meant to end.

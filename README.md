@@ -92,6 +92,9 @@ These are refused:
 - A combination whose name has a `*`, as in `combination 1.5*wind 1*dead`, since its first term may have been taken into its name. Write `1.2D+1.6L` for `1.2*D+1.6*L`.
 - An action that no combination names. A factor of 0 counts as naming it.
 - A limit that isn't above 0, is given twice, names no known combination, or is in a file without combinations.
+- A combination with no limit, neither its own nor the general one, in a file that has any `bearing`.
+
+An unused action or a missing limit is reported only if no term and no `bearing` has an unknown name.
 
 ### A worked pier
 
@@ -140,7 +143,7 @@ After the scour, the same 3,600 kN stands on 22 m², and `service` and `storm` o
 
 - The pressure is the flat plane that balances the total force and both moments on the ground that's left, even if that force is zero or upward. `resultant` appears only if it's downward.
 - A combination `FAILS` if any corner has negative pressure. Its rows then end with `least` and `lifts most at`, since a plane understates the greatest pressure once a corner lifts. Where no ground is left, it fails and has no rows.
-- Otherwise it `OVERLOADS` if any corner is above its limit. Otherwise it `passes`, also when it's exactly at the limit or has none.
+- Otherwise it `OVERLOADS` if any corner is above its limit. Otherwise it `passes`, also when it's exactly at the limit, or the file has no `bearing`.
 
 ## What's proved, and what's tested
 

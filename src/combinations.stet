@@ -126,7 +126,7 @@ fn split_term(text: Str) -> (Fraction, Str)? {
 fn Draft.match_names(self) {
   // A name that's unknown may be a slip for one that then seems to be left out.
   var unmatched = @unknown_names()
-  if unmatched.is_empty() { unmatched = @unused_actions() }
+  if unmatched.is_empty() { unmatched = @unused_actions() + @missing_limits() }
 
   if @general_limit is some(general) and @combinations.is_empty() {
     unmatched.push(mistake_on(general.line, "a limit is only for combinations, and there are none"))
@@ -171,6 +171,28 @@ fn Draft.unused_actions(self) -> List<Mistake> {
   unused
 }
 
+fn Draft.missing_limits(self) -> List<Mistake> {
+  var missing = List<Mistake>()
+  if @general_limit is none and @own_limits.is_empty() { return missing }
+
+  for name, combination in @combinations {
+    if @limit_of(name) is none {
+      missing.push(
+        mistake_on(
+          combination.line,
+          "the combination {name} needs a limit, since the file has a bearing",
+        )
+      )
+    }
+  }
+
+  missing
+}
+
+fn Draft.limit_of(self, name: Str) -> Limit? {
+  @own_limits.get(name)?.limit else @general_limit?.limit
+}
+
 // The names have to have been matched.
 fn Draft.combine(self) -> Map<CombinationName, Combination> {
   var combined = Map<CombinationName, Combination>()
@@ -180,10 +202,7 @@ fn Draft.combine(self) -> Map<CombinationName, Combination> {
       action = action.plus(@actions[term.action.text].total.times(term.factor))
     }
 
-    combined[name] = Combination {
-      action,
-      limit: @own_limits.get(name)?.limit else @general_limit?.limit,
-    }
+    combined[name] = Combination { action, limit: @limit_of(name) }
   }
 
   combined

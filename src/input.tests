@@ -471,7 +471,7 @@ fn limits_of(statements: Str) -> Text {
 
 expect limits_of("") == "none none"
 expect limits_of("bearing 7# a remark") == "7 7"
-expect limits_of("bearing 7\n  0.5") == "none 1/2"
+expect limits_of("bearing 7\n  0.5\nbearing c 3") == "3 1/2"
 expect limits_of("bearing c 300\nbearing 200") == "300 200"
 expect limits_of("bearing 200\nbearing c 100") == "100 200"
 
@@ -495,6 +495,24 @@ test "with any bearing, each combination gets a limit, or the first without one 
   } else {
     expect design_of(square + statements).combinations.all((_, found) => found.limit is not none)
   }
+}
+
+test "a missing limit gives way to an unknown name, and to no other mistake below it" {
+  statements = "weight a 1\ncombination free 1*a\ncombination held 1*a\nbearing held 1\n"
+  other = (late_mistakes + ["hole 0,0 6,0 6,6 0,6"])[each(0..=late_mistakes.size)]
+  expect complaint_of(statements + other)
+    == if other.contains("unknown") {
+      complaint_of("\n\n\n\n{other}")
+    } else {
+      unlimited(3, "free")
+    }
+}
+
+test "a missing limit isn't reported before a mistake above it, or an unreadable line" {
+  statements = "combination free 1*a\ncombination held 1*a\nbearing held 1\nweight a 1"
+  above = late_mistakes[each(0..late_mistakes.size)]
+  expect complaint_of("{above}\n{statements}") == complaint_of(above)
+  expect complaint_of("{statements}\nbaering free 1").starts_with("line 6: ")
 }
 
 test "a limit that's malformed, isn't above 0 or names no combination is refused" {

@@ -34,8 +34,9 @@ const output_lost = 3
 // A force is V kN downward. A moment is in kN m: A presses down the side with greater x, and B the
 // side with greater y. A weight is P kPa over the whole footing, less its holes. All of those with
 // one name add up to an action, and a combination adds up actions, each times its factor. A bearing
-// is the greatest pressure allowed in kPa, for every combination or for the one that it names. A
-// combination's name can't have a *, so write 1.2D+1.6L for 1.2*D+1.6*L.
+// is the greatest pressure allowed in kPa, for every combination or for the one that it names. If
+// there's any bearing, every combination needs a limit. A combination's name can't have a *, so
+// write 1.2D+1.6L for 1.2*D+1.6*L.
 //
 // This pier has 75 kPa at x = 0 and 225 kPa at x = 6000, so it overloads:
 //

@@ -504,6 +504,7 @@ test "pressures are exact, and a combination fails where no ground is left" with
     combination light 1*dead 2/3*column
     combination heavy 1.35*dead 1.5*column
     bearing heavy 200
+    bearing light 150
     washout all -1,-1 3001,-1 3001,2001 -1,2001
 
     """
@@ -524,6 +525,7 @@ test "pressures are exact, and a combination fails where no ground is left" with
         resultant (mm)  (191875/161, 117000/161) ~ (1191.770, 726.708)
         least (kPa)     973/12 ~ 81.083
         greatest (kPa)  8177/60 ~ 136.283
+        allowed (kPa)   150
       combination heavy OVERLOADS
         force (kN)      4398/5 ~ 879.600
         resultant (mm)  (869375/733, 531000/733) ~ (1186.050, 724.420)
@@ -542,6 +544,24 @@ test "pressures are exact, and a combination fails where no ground is left" with
     """
   with_tool(() => {
     expect run_command("-", input: design) == CommandResult { exit_code: 1, stdout: expected }
+    expect run_command("-", input: design.replace("bearing light 150\n", ""))
+      == refusal("line 5: the combination light needs a limit, since the file has a bearing")
+  })
+}
+
+test "a mistyped bearing is blamed, and not the combination that it was meant for" with scenarios {
+  statements = """
+    force dead 3600 3000,2000
+    moment wind 3000,0
+    combination service 1*dead
+    combination storm 1*dead 1*wind
+    bearing service 200
+    bearing stom 300
+
+    """
+  with_tool(() => {
+    expect run_command("--rounded -", input: pad + statements)
+      == refusal("line 7: there's no combination named stom")
   })
 }
 

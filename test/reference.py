@@ -411,6 +411,12 @@ def check_footing():
 
     grounds = list(filter(None, cases.values()))
     added, combined = random_combinations(cases["Full support"], grounds, loads)
+    unlimited = [name for name, _, limit in combined if not limit]
+    if 0 < len(unlimited) < len(combined):
+        expect_refusal(added + statements, f"the combination {unlimited[0]} needs a limit")
+        spare = Fraction(random.randint(1, 4000), 4)
+        added += [(f"bearing {name} {spell(spare)}", []) for name in unlimited]
+        combined = [(name, total, limit or spare) for name, total, limit in combined]
     compare(safe_loads, random.choice([[], ["--rounded"]]), added, combined)
 
 
