@@ -190,6 +190,11 @@ test "portions whose names differ only in capitals aren't checked apart" with sc
   (south, north) = ("0,0 1500,0 1500,2000 0,2000", "0,2000 1500,2000 1500,4000 0,4000")
   (statements, earlier, later) = each(
     ("load wind 2900,2000\nwashout Flood {south}\nwashout flood {north}\n", 3, 4),
+    (
+      "load a 3700,2000\nundercut kıyı-dibi 6000,0 6000,4000 300\nundercut KIYI-DIBI 0,0 6000,0 300\n",
+      3,
+      4,
+    ),
     ("washout érosion {south}\nload wind 2900,2000\n\nwashout ÉROSION {north}\n", 2, 5),
   )
   with_tool(() => {
