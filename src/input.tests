@@ -290,6 +290,41 @@ test "no two washouts differ only in capitals, however else one is disguised" {
   expect complaint(two_washouts(twin, name)) == recased
 }
 
+// The ways to write each of a few letters. An İ in small letters is an i and a dot above.
+const spellings: List<List<Text>> = [
+  ["i", "ı", "I", "İ", "I\u{307}", "i\u{307}"],
+  ["î", "Î", "ı\u{302}", "İ\u{302}"],
+  ["į", "Į", "ı\u{328}", "İ\u{328}"],
+  ["z", "Z"],
+  ["ż", "Ż"],
+  ["ß", "ss", "SS", "ẞ"],
+  ["σ", "ς", "Σ"],
+]
+
+data Spelled { letter: u8, way: u8 }
+
+fn Spelled.ways(self) -> List<Text> { spellings[@letter % spellings.size] }
+fn Spelled.text(self) -> Text { @ways()[@way % @ways().size] }
+
+test "no two washouts have the same letters, however each of those is written" (
+  letters: List<(Spelled, u8)>,
+) {
+  name = "k" + letters.map(((letter, _)) => letter.text()).join("")
+  twin = "K" + letters.map(((letter, way)) => Spelled { ..letter, way }.text()).join("")
+  expect complaint(two_washouts(name, twin)) == recased
+}
+
+test "two washouts of one letter each are refused just if it's the same letter" {
+  (one, other) = (each(0..spellings.size), each(0..spellings.size))
+  for first in spellings[one] {
+    for second in spellings[other] {
+      outcome = complaint(two_washouts("k{first}", "K{second}"))
+      expect (first, second, outcome)
+        == (first, second, if one == other { recased } else { "accepted" })
+    }
+  }
+}
+
 test "washouts whose letters differ are kept apart, as they were written" {
   // The first pairs set a Latin letter against a Cyrillic and a Greek one.
   (first, second) = each(("A", "\u{410}"), ("O", "\u{3bf}"), ("cote", "CÔTE"), ("kır", "kir"))
