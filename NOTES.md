@@ -12,10 +12,10 @@
 6. A load inside the kern or on its edge passes, and one outside it fails.
 7. Ground under a hole or a washout carries nothing, and is taken away only once where they overlap.
 8. Commenting out a statement's first line never changes another statement: either the file is refused, or that one statement is left out.
-9. No report has two washouts whose names differ only in capital and small letters.
+9. No report has two washouts whose names differ only in capital and small letters, counting i, ı, I and İ as one letter.
 10. A combination never passes while any point of the ground that's left has pressure below 0 or above its limit.
 11. A combination whose force is downward fails exactly when a load at its resultant does, and names the same corners.
-12. A file with no `force`, `moment`, `weight`, `combination`, `bearing` or `undercut` gets the same report and exit code as it did before those were added.
+12. A file with no `force`, `moment`, `weight`, `combination`, `bearing` or `undercut` that's still accepted gets the same report and exit code as it did before those were added.
 13. An undercut gives the same report as a washout of its rectangle.
 14. A file with no undercut that's still accepted gets the same report and exit code as it did before undercuts were added.
 15. No word that holds a `*` is ever taken as a combination's name.
@@ -40,7 +40,7 @@
 - Capitals matter in the names of actions and combinations, so `Dead` and `dead` are two actions.
 - A `bearing` with one word gives the limit for every combination, even if one is named by that number. A combination's own limit may be above or below that one.
 - Two names are refused if they differ only in unseen characters, or in how an accent, a ligature or a superscript is written.
-- Capital and small letters in washouts' names are matched as Unicode does it, so ß counts as ss and ς as σ. They're matched the Turkish way too, so `taşkın` and `TAŞKIN` are refused. Names that differ both in capitals and in one of the ways above are refused as well.
+- Capital and small letters in washouts' names are matched as Unicode does it, so ß counts as ss and ς as σ. A dot above an i doesn't count, since that's how Unicode writes İ in small letters. Names that differ both in capitals and in one of the ways above are refused as well.
 - Only a line feed ends a line. A comment that goes on after any other line break, such as a lone carriage return or U+2028, is refused, since what follows could look like a line of its own.
 - Loads, combinations and washouts are reported in the file's order, and tied corners by x and then y.
 - Decimals have three places, with halves rounded to even. A tiny negative number shows as -0.000.

@@ -41,7 +41,7 @@ type Draft {
   washouts: Map<Text, List<Polygon>> = Map(),
   undercuts: List<UndercutDraft> = [],
   names_by_look: Map<Text, Word> = Map(),
-  washouts_by_letters: Map<(Casing, Text), Word> = Map(),
+  washouts_by_letters: Map<Text, Word> = Map(),
 }
 
 // It can only join the washout of its name once the outline has been read.
@@ -49,9 +49,6 @@ type UndercutDraft { line: Int, name: Text, undercut: Undercut }
 
 const keywords =
   "outline, hole, load, washout, undercut, force, moment, weight, combination or bearing"
-
-// Turkish pairs I with ı and İ with i, where other languages pair I with i.
-type Casing = usual | turkish
 
 pub fn parse(lines: [List<u8>]) -> Design {
   var draft = Draft {}
@@ -152,23 +149,23 @@ fn Draft.admit(edit self, name: Word) -> Text {
 // Flood and flood are likely to be meant as one washout, while W and w may well be two loads.
 fn Draft.admit_washout(edit self, name: Word) -> Text {
   admitted = @admit(name)
-  for casing in Casing.all {
-    first = @washouts_by_letters.get_or_insert((casing, casing.fold(look_of(name.text))), name)
-    if first.text != name.text {
-      fail name.mistake(
-        "this name differs from the one on line {first.line} only in capital and small letters"
-      )
-    }
+  first = @washouts_by_letters.get_or_insert(letters_of(name.text), name)
+  if first.text != name.text {
+    fail name.mistake(
+      "this name differs from the one on line {first.line} only in capital and small letters"
+    )
   }
 
   admitted
 }
 
-fn Casing.fold(self, name: Str) -> Text {
-  match self {
-    :usual => unicode.name_key(name)
-    :turkish => unicode.name_key(name.replace("I", "ı").replace("İ", "i"))
-  }
+// Turkish pairs I with ı and İ with i, where other languages pair I with i, so all four count as i.
+// The key has İ as an i and a dot above, which other accents may come between.
+fn letters_of(name: Str) -> Text {
+  key = unicode.nfd(unicode.name_key(look_of(name))).replace("ı", "i")
+  unicode.graphemes(key)
+    .map(letter => if letter.has('i') { letter.replace("\u{307}", "") } else { copy letter })
+    .join("")
 }
 
 // Leaves out what can't be seen, and writes each accent and ligature in one way.

@@ -175,6 +175,7 @@ test "names that look different are kept apart, as they were written" {
 }
 
 expect design_of(square + "load P 1,1\nload p 1,1").loads.keys() == ["P", "p"]
+expect design_of(square + "load kır 1,1\nload kir 1,1").loads.keys() == ["kır", "kir"]
 
 test "a stray line isn't blamed on the load above it" {
   expect complaint(square + "load a 1,1\n\n// The wind").starts_with("line 4: ")
@@ -285,6 +286,7 @@ test "no two washouts differ only in capitals, however else one is disguised" {
     ("Straße-Nord", "STRASSE-nord"),
     ("σεισμός", "ΣΕΙΣΜΌΣ"),
     ("taşkın-iki", "TAŞKIN-İKİ"),
+    ("kır", "kir"),
   )
   expect complaint(two_washouts(name, twin)) == recased
   expect complaint(two_washouts(twin, name)) == recased
@@ -327,7 +329,8 @@ test "two washouts of one letter each are refused just if it's the same letter" 
 
 test "washouts whose letters differ are kept apart, as they were written" {
   // The first pairs set a Latin letter against a Cyrillic and a Greek one.
-  (first, second) = each(("A", "\u{410}"), ("O", "\u{3bf}"), ("cote", "CÔTE"), ("kır", "kir"))
+  (first, second) =
+    each(("A", "\u{410}"), ("O", "\u{3bf}"), ("cote", "CÔTE"), ("a-1", "a\u{2013}1"))
   expect design_of(two_washouts(first, second)).washouts.keys() == [first, second]
 }
 
