@@ -2,6 +2,7 @@
 import unicode
 import ./action { Action }
 import ./bearing { Limit }
+import ./contact { Contact }
 import ./footing { Footing }
 import ./fraction { Fraction }
 import ./geometry { Point }
@@ -13,13 +14,21 @@ part combinations
 // The loads, combinations and washouts are by name, in the file's order.
 pub type Design {
   pub readonly footing: Footing,
+  pub readonly full_support: Contact,
   pub readonly loads: Map<Text, Point>,
   pub readonly combinations: Map<CombinationName, Combination>,
-  pub readonly washouts: Map<Text, List<Polygon>>,
+  pub readonly washouts: Map<Text, Washout>,
 }
+  // Finding the ground is slow, so it's kept with the shapes that it was found from.
+  claim @footing.contact([]) == @full_support
+  claim every _, washout in @washouts { @footing.contact(washout.portions) == washout.ground }
+
   // A report that counts overloads leaves no combination out of that count.
   claim (every _, combination in @combinations { combination.limit is not none })
     or (every _, combination in @combinations { combination.limit is none })
+
+// The shapes that wash away together, and the ground that they leave, if any.
+pub data Washout { portions: List<Polygon>, ground: Contact? }
 
 // A mistake of the whole file counts as coming after every line.
 pub data Mistake { message: Text, line: Int = Int.max_value() }
@@ -62,7 +71,18 @@ pub fn parse(lines: [List<u8>]) -> Design {
   combinations = draft.combine()
   Draft { outline, holes, loads, washouts, .. } = take draft
   footing = build_footing(outline else fail Mistake { message: "there's no outline" }, holes)
-  Design { footing, loads, combinations, washouts }
+  full_support = footing.contact([]) else panic("a footing's holes leave something of it")
+  washed = wash_away(footing, washouts)
+  Design { footing, full_support, loads, combinations, washouts: washed }
+}
+
+fn wash_away(footing: Footing, drafts: Map<Text, List<Polygon>>) -> Map<Text, Washout> {
+  var washouts = Map<Text, Washout>()
+  for name, portions in drafts {
+    washouts[name] = Washout { portions, ground: footing.contact(portions) }
+  }
+
+  washouts
 }
 
 fn Draft.add_all(edit self, lines: [List<u8>]) {

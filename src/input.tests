@@ -27,7 +27,7 @@ test "statements come in any order, and may have comments and run over several l
   expect design.loads.keys() == ["wind", "dead"]
   expect design.loads.values() == [point("9/2,3"), point("3,3")]
   expect design.washouts.keys() == ["flood"]
-  expect design.washouts["flood"] == [shape("0,0 1,0 0,1"), shape("6,6 5,6 6,5")]
+  expect design.washouts["flood"].portions == [shape("0,0 1,0 0,1"), shape("6,6 5,6 6,5")]
 }
 
 const all_keywords =
@@ -371,8 +371,7 @@ fn complaint_of(statements: Str) -> Text { complaint(square + statements) }
 
 fn force_of(statements: Str) -> Text {
   design = design_of(square + statements)
-  base = design.footing.contact([]) else panic("there's no footing")
-  design.combinations["c"].action.on(base.section).kilonewtons().exact()
+  design.combinations["c"].action.on(design.full_support.section).kilonewtons().exact()
 }
 
 expect force_of("combination c 2*a\n  -1/2*A\nforce a 1 0,0\nforce A 8 0,0\nforce a 2 1,1") == "2"
@@ -592,8 +591,8 @@ const two_forces = "force dead 10 3,3\nforce wind 1 3,3\ncombination both 1*dead
 // The last line is meant to add up to 12 kN.
 fn is_refused_or_whole(last_line: Str) -> Bool {
   design = design_of(square + two_forces + last_line) catch mistake { return mistake.line == 5 }
-  base = design.footing.contact([]) else panic("there's no footing")
-  design.combinations.value_at(1).action.on(base.section).kilonewtons().exact() == "12"
+  design.combinations.value_at(1).action.on(design.full_support.section).kilonewtons().exact()
+    == "12"
 }
 
 test "a combination keeps its first term or is refused, whatever comes after its name" {
@@ -633,8 +632,8 @@ test "an undercut is read as a washout of its rectangle, before or after the out
   others = "washout b 0,0 1,0 0,1\nwashout a 0,0 2,0 0,2\n"
   design = design_of("{first}undercut a 6,1\n6,5 1.5\n{others}undercut b 0,6 6,6 7\n{last}")
   expect design.washouts.keys() == ["a", "b"]
-  expect design.washouts["a"] == [shape("0,0 2,0 0,2"), shape("6,1 6,5 4.5,5 4.5,1")]
-  expect design.washouts["b"] == [shape("0,0 1,0 0,1"), shape("0,6 6,6 6,-1 0,-1")]
+  expect design.washouts["a"].portions == [shape("0,0 2,0 0,2"), shape("6,1 6,5 4.5,5 4.5,1")]
+  expect design.washouts["b"].portions == [shape("0,0 1,0 0,1"), shape("0,6 6,6 6,-1 0,-1")]
 }
 
 const off_side = "the undercut's points aren't both on one side of the outline"

@@ -5,7 +5,6 @@ import ./contact { Contact }
 import ./geometry { Point }
 import ./input { Combination, Design }
 import ./kern
-import ./polygon { Polygon }
 import ./rows { Style }
 
 // The whole report or a part of it, with the numbers of checks that failed and overloaded there.
@@ -16,7 +15,7 @@ pub type Report {
 }
 
 type Load = MapEntry<Text, Point>
-type Washout = MapEntry<Text, List<Polygon>>
+type Washout = MapEntry<Text, input.Washout>
 
 // A combination, with its weight spread over the footing.
 type Combined { name: Text, thrust: Thrust, limit: Limit? }
@@ -39,11 +38,7 @@ spec fn failures_on(ground: Contact?, loads: [Load], combinations: [Combined]) -
 
 spec fn failures_after(washouts: [Washout], design: Design, combinations: [Combined]) -> Int {
   washouts.sum(
-    washout => failures_on(
-      design.footing.contact(washout.value),
-      design.loads.entry_list(),
-      combinations,
-    )
+    washout => failures_on(washout.value.ground, design.loads.entry_list(), combinations)
   )
 }
 
@@ -51,14 +46,14 @@ spec fn overloads_on(ground: Contact?, combinations: [Combined]) -> Int {
   combinations.count(combined => outcome_on(ground, combined) == :overloads)
 }
 
-spec fn overloads_after(washouts: [Washout], design: Design, combinations: [Combined]) -> Int {
-  washouts.sum(washout => overloads_on(design.footing.contact(washout.value), combinations))
+spec fn overloads_after(washouts: [Washout], combinations: [Combined]) -> Int {
+  washouts.sum(washout => overloads_on(washout.value.ground, combinations))
 }
 
 pub fn Report.of(design: Design, style: Style) -> Report {
   spec washouts = design.washouts.entry_list()
-  spec intact = design.footing.contact([])
-  spec combined = spread_weights(design, intact)
+  spec intact = design.full_support
+  spec combined = spread_weights(design)
   spec checks = (design.loads.size + design.combinations.size) * (1 + washouts.size)
 
   // Every load and combination is checked on full support and after every washout, and each failure
@@ -66,14 +61,15 @@ pub fn Report.of(design: Design, style: Style) -> Report {
   claim result.failures
     == failures_on(intact, design.loads.entry_list(), combined)
       + failures_after(washouts, design, combined)
-  claim result.overloads
-    == overloads_on(intact, combined) + overloads_after(washouts, design, combined)
+  claim result.overloads == overloads_on(intact, combined) + overloads_after(washouts, combined)
 
   // There's a block for each of those in order, and then the counts.
   claim result.text
     == check_case("Full support", intact, design.loads, combined, style).text
       + washouts.flat_map(
-        washout => check_washout(design, combined, washout.key, washout.value, style).text.bytes
+        washout => check_washout(
+          design, combined, washout.key, washout.value.ground, style,
+        ).text.bytes
       )
       + decimal_with_commas(checks)
       + (if checks == 1 { " load check, " } else { " load checks, " })
@@ -86,14 +82,15 @@ pub fn Report.of(design: Design, style: Style) -> Report {
       })
       + "\n"
 
-  full_support = design.footing.contact([])
-  combinations = spread_weights(design, full_support)
-  var report = check_case("Full support", full_support, design.loads, combinations, style)
+  combinations = spread_weights(design)
+  var report = check_case("Full support", design.full_support, design.loads, combinations, style)
   spec first = report
   for at in 0..design.washouts.size {
     invariant report.text
       == first.text + washouts[..at].flat_map(
-        washout => check_washout(design, combinations, washout.key, washout.value, style).text.bytes
+        washout => check_washout(
+          design, combinations, washout.key, washout.value.ground, style,
+        ).text.bytes
       )
 
     report.add(
@@ -101,7 +98,7 @@ pub fn Report.of(design: Design, style: Style) -> Report {
         design,
         combinations,
         design.washouts.key_at(at),
-        design.washouts.value_at(at),
+        design.washouts.value_at(at).ground,
         style,
       )
     )
@@ -123,22 +120,21 @@ pub fn Report.of(design: Design, style: Style) -> Report {
 }
 
 // Concrete over a gap still weighs, so every block has the thrusts that full support does.
-fn spread_weights(design: Design, full_support: Contact?) -> List<Combined> {
+fn spread_weights(design: Design) -> List<Combined> {
   spec given = design.combinations.entry_list()
   claim result.size == given.size
-  claim full_support is some(whole) and every at in 0..given.size {
+  claim every at in 0..given.size {
     result[at].name == given[at].key
-      and result[at].thrust == given[at].value.action.on(whole.section)
+      and result[at].thrust == given[at].value.action.on(design.full_support.section)
       and result[at].limit == given[at].value.limit
   }
 
-  base = full_support else panic("a footing's holes leave something of it")
   var spread = List<Combined>()
   for at in 0..design.combinations.size {
     Combination { action, limit } = design.combinations.value_at(at)
     spread.push(Combined {
       name: design.combinations.key_at(at),
-      thrust: action.on(base.section),
+      thrust: action.on(design.full_support.section),
       limit,
     })
   }
@@ -156,16 +152,14 @@ fn check_washout(
   design: Design,
   combinations: [Combined],
   name: Str,
-  portions: [Polygon],
+  ground: Contact?,
   style: Style,
 ) -> Report {
-  spec ground = design.footing.contact(portions)
-  claim design.footing.contact(portions) returns _
   claim result.failures == failures_on(ground, design.loads.entry_list(), combinations)
   claim result.overloads == overloads_on(ground, combinations)
   claim result == check_case("Washout {name}", ground, design.loads, combinations, style)
 
-  check_case("Washout {name}", design.footing.contact(portions), design.loads, combinations, style)
+  check_case("Washout {name}", ground, design.loads, combinations, style)
 }
 
 fn check_case(
