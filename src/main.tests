@@ -204,6 +204,17 @@ test "portions whose names differ only in capitals aren't checked apart" with sc
   })
 }
 
+test "a washout that misses the footing doesn't pass for a check" with scenarios {
+  statements = "load a 3900,2000\nwashout s 55000,0 6000,0 6000,4000 55000,4000\n"
+  in_a_hole =
+    "washout s 1100,1100 1900,1100 1900,1900\nhole 1000,1000 2000,1000 2000,2000 1000,2000\n"
+  more = each("", in_a_hole)
+  with_tool(() => {
+    expect run_command("--rounded -", input: pad + statements + more)
+      == refusal("line 3: the washout s takes no ground from under the footing")
+  })
+}
+
 test "a load's name may differ from any other only in capitals" with scenarios {
   statements = """
     load W 3000,2000
