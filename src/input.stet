@@ -23,6 +23,13 @@ pub type Design {
   claim @footing.contact([]) == @full_support
   claim every _, washout in @washouts { @footing.contact(washout.portions) == washout.ground }
 
+  // Every washout has less ground than full support.
+  claim every _, washout in @washouts {
+    if washout.ground is some(left) {
+      not @full_support.section.integral(:one).is_at_most(left.section.integral(:one))
+    }
+  }
+
   // A report that counts overloads leaves no combination out of that count.
   claim (every _, combination in @combinations { combination.limit is not none })
     or (every _, combination in @combinations { combination.limit is none })
