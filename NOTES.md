@@ -20,6 +20,7 @@
 14. A file with no undercut that's still accepted gets the same report and exit code as it did before undercuts were added.
 15. No word that holds a `*` is ever taken as a combination's name.
 16. In a report, either every combination has a limit or none has.
+17. In a report, every washout has less ground than full support.
 
 ## Other rules
 - After a washout, the corners that count are those of the ground that's left, including the new ones that the washout cuts. A corner of the footing that hangs over the gap has no pressure, so it isn't checked.
@@ -30,7 +31,6 @@
 - A file with no loads or combinations succeeds, with exit code 0 and "0 load checks", so that the properties can be had alone.
 - A shape that crosses or touches itself, or lists a corner twice, is refused. It may end by repeating its first corner. If it has several flaws, the same one is named however it's listed.
 - Holes may overlap and touch the outline. A hole that reaches outside it is refused, and so are holes that leave nothing.
-- A washout that misses the footing is allowed, and changes nothing.
 - Two sides of the outline that are in line, with a notch between them, are two sides, so one undercut can't span both. A hole that touches a side doesn't divide it.
 - The footing stays one rigid body, even where its support is in several pieces.
 - A point in the middle of a straight side isn't a corner, and is never named, unless the corner of a hole or a washout touches it there from inside.
@@ -45,6 +45,6 @@
 - Loads, combinations and washouts are reported in the file's order, and tied corners by x and then y.
 - Decimals have three places, with halves rounded to even. A tiny negative number shows as -0.000.
 - Only the first mistake in the input is reported, and then no report is printed. A statement is judged as a whole, with the lines under it that don't begin with a letter, and a hole's or an undercut's place only once the outline has been read.
-- Whether an action, a combination or a limit is unknown, unused or missing is judged only once the whole file has been read, since a line that can't be read may have been meant to supply it. The earliest such line is then reported, unless a bad hole or a bad undercut comes before it. A missing outline comes last.
+- Whether an action, a combination or a limit is unknown, unused or missing is judged only once the whole file has been read, since a line that can't be read may have been meant to supply it. The earliest such line is then reported, unless a bad hole or a bad undercut comes before it. A missing outline comes after those, and a washout that takes no ground comes last.
 - A wrong term, number or name is blamed on the line that it's written on, even if its statement began above. A combination that has a load's name is blamed on its own line, whichever comes first. One that lacks a limit is blamed on the line that it begins on.
 - If a statement tries to go on after a comment line, a wrong word above the comment is the first mistake. Its shape, its number of words and a `bearing`'s only word aren't judged, since the file can't show where it was meant to end.

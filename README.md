@@ -28,6 +28,7 @@ It exits with 0 if every check passes, 1 if any fails or overloads, 2 if the inp
 - A statement can't go on after a line that holds only a comment, and the first line that tries to is refused. So to switch a shape off, comment out every line of it. To annotate a long one, use blank lines, or comments after its corners. This can't catch a shape's first line being deleted outright: its other lines then still join the shape above.
 - A load is where the resultant of all the downward forces stands, the footing's own weight included.
 - A washout may reach outside the footing, overlap a hole or cut the support in two. Each is checked by itself, but those with the same name wash away together.
+- A name is refused if its washouts and undercuts together take no ground from under the footing. Touching its edge, or lying in a hole, takes none. One piece may miss if another of that name doesn't. This is reported on the first of their lines, and only if the file has no other mistake.
 - Two washout names that differ only in capital and small letters, such as `Flood` and `flood` or `érosion` and `ÉROSION`, are refused. For this, i, ı, I and İ count as one letter, so `kır` and `kir` are refused too. This doesn't apply to a load's name. Look-alike letters from different alphabets, such as a Latin and a Cyrillic A, stay different, so names that differ in those are separate washouts.
 
 ## Undercuts

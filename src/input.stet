@@ -54,11 +54,14 @@ type Draft {
   combinations: Map<CombinationName, CombinationDraft> = Map(),
   general_limit: LimitDraft? = none,
   own_limits: Map<Text, LimitDraft> = Map(),
-  washouts: Map<Text, List<Polygon>> = Map(),
+  washouts: Map<Text, WashoutDraft> = Map(),
   undercuts: List<UndercutDraft> = [],
   names_by_look: Map<Text, Word> = Map(),
   washouts_by_letters: Map<Text, Word> = Map(),
 }
+
+// All the washouts and undercuts that share a name, and the line of the first.
+type WashoutDraft { line: Int, portions: List<Polygon> = [] }
 
 // It can only join the washout of its name once the outline has been read.
 type UndercutDraft { line: Int, name: Text, undercut: Undercut }
@@ -79,14 +82,25 @@ pub fn parse(lines: [List<u8>]) -> Design {
   Draft { outline, holes, loads, washouts, .. } = take draft
   footing = build_footing(outline else fail Mistake { message: "there's no outline" }, holes)
   full_support = footing.contact([]) else panic("a footing's holes leave something of it")
-  washed = wash_away(footing, washouts)
+  washed = wash_away(footing, full_support, washouts)
   Design { footing, full_support, loads, combinations, washouts: washed }
 }
 
-fn wash_away(footing: Footing, drafts: Map<Text, List<Polygon>>) -> Map<Text, Washout> {
+// A washout that takes nothing is likely to have a mistyped number.
+fn wash_away(
+  footing: Footing,
+  full_support: Contact,
+  drafts: Map<Text, WashoutDraft>,
+) -> Map<Text, Washout> {
+  full_area = full_support.section.area()
   var washouts = Map<Text, Washout>()
-  for name, portions in drafts {
-    washouts[name] = Washout { portions, ground: footing.contact(portions) }
+  for name, draft in drafts {
+    ground = footing.contact(draft.portions)
+    if ground is some(left) and left.section.area().compare(full_area) >= 0 {
+      fail mistake_on(draft.line, "the washout {name} takes no ground from under the footing")
+    }
+
+    washouts[name] = Washout { portions: draft.portions, ground }
   }
 
   washouts
@@ -115,18 +129,16 @@ fn Draft.add(edit self, statement: Statement) {
     }
     "hole" => @holes.push((keyword, parse_polygon(keyword, statement.points())))
     "washout" => {
-      name = @admit_washout(statement.name())
-      @washouts.get_or_insert(name, []).push(parse_polygon(keyword, statement.points(skip: 1)))
+      name = @admit_washout(statement)
+      @washouts[name].portions.push(parse_polygon(keyword, statement.points(skip: 1)))
     }
     "undercut" => {
-      name = @admit_washout(statement.name())
+      name = @admit_washout(statement)
       @undercuts.push(UndercutDraft {
         line: keyword.line,
         name,
         undercut: parse_undercut(statement),
       })
-
-      if not @washouts.has(name) { @washouts[name] = [] }  // This keeps its place in the report.
     }
     "load" => {
       name = @admit(statement.name())
@@ -159,7 +171,7 @@ fn Draft.wash_away_undercuts(edit self) {
       fail mistake_on(draft.line, obstacle.reason)
     }
 
-    @washouts[draft.name].push(rectangle)
+    @washouts[draft.name].portions.push(rectangle)
   }
 }
 
@@ -173,14 +185,21 @@ fn Draft.admit(edit self, name: Word) -> Text {
   name.text
 }
 
-// Flood and flood are likely to be meant as one washout, while W and w may well be two loads.
-fn Draft.admit_washout(edit self, name: Word) -> Text {
+// A new name gets an empty washout, which keeps its line and its place in the report.
+fn Draft.admit_washout(edit self, statement: Statement) -> Text {
+  name = statement.name()
   admitted = @admit(name)
+
+  // Flood and flood are likely to be meant as one washout, while W and w may well be two loads.
   first = @washouts_by_letters.get_or_insert(letters_of(name.text), name)
   if first.text != name.text {
     fail name.mistake(
       "this name differs from the one on line {first.line} only in capital and small letters"
     )
+  }
+
+  if not @washouts.has(admitted) {
+    @washouts[admitted] = WashoutDraft { line: statement.keyword.line }
   }
 
   admitted

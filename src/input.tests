@@ -223,7 +223,7 @@ test "a comment line may come before a statement, and before no other word" {
     outline 0,0 3,0 6,0 6,6 4,6 4,2 2,2 2,6 0,6
     hole 1,3 1,1 5,1 5,3 4.5,1.5 1.5,1.5
     hole 4,2 2,2 2,6 0,6 0,0 6,0 6,6 4,6 5,3
-    washout 1 0,0 1,0 0,1 0,0
+    washout 1 4,5 5,5 4,6 4,5
     undercut 1 1,0 5,0 1
     load 2 3,1
     force 3 10 1,1

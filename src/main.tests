@@ -60,7 +60,7 @@ test "it exits with 0 if no load fails" with scenarios {
 }
 
 test "one failure anywhere is enough to exit with 1" with scenarios {
-  harmless = "washout far 9,9 10,9 9,10\n"
+  harmless = "washout chip 0,0 0.1,0 0,0.1\n"
   harmful = "washout west 0,0 2,0 2,4 0,4\n"
   loads = each("load a 3,2\nload b 3.5,2\n", "load b 3.5,2\nload a 3,2\n")
   washouts = each(harmless + harmful, harmful + harmless)

@@ -371,6 +371,17 @@ def ground_left(outline, cuts):
     return Ground(pieces) if pieces else None
 
 
+def drop_misses(cases, statements):
+    """Expects a refusal for each name that takes no ground, and returns the other statements."""
+    for title, ground in list(cases.items())[1:]:
+        if ground and ground.area == cases["Full support"].area:
+            name = title.removeprefix("Washout ")
+            expect_refusal(statements, f"the washout {name} takes no ground")
+            statements = [found for found in statements if found[0].split()[1:2] != [name]]
+            del cases[title]
+    return statements
+
+
 def check_footing():
     # On the coarse grid, corners and edges often coincide.
     reach, scale = random.choice([(2, 1), (4, 1), (30, 7), (30, 8)])
@@ -389,11 +400,12 @@ def check_footing():
         portions = [portion for other, portion in washouts if other == name]
         cases[f"Washout {name}"] = ground_left(outline, holes + portions)
 
-    loads = random_loads(outline, cases.values())
     statements = [(f"washout {name}", portion) for name, portion in washouts]
     for shape in [("outline", outline)] + [("hole", hole) for hole in holes]:
         statements.insert(random.randint(0, len(statements)), shape)
 
+    statements = drop_misses(cases, statements)
+    loads = random_loads(outline, cases.values())
     safe_loads = {name: load for name, load in loads.items()
                   if all(ground and ground.check(load)[0] >= 0 for ground in cases.values())}
 
@@ -489,10 +501,11 @@ def check_undercuts():
         cuts = [shape for other, shape, _ in portions if other == name]
         cases[f"Washout {name}"] = ground_left(outline, holes + cuts)
 
-    loads = random_loads(outline, cases.values())
     statements = [statement for _, _, statement in portions]
     for shape in footing:
         statements.insert(random.randint(0, len(statements)), shape)
+    statements = drop_misses(cases, statements)
+    loads = random_loads(outline, cases.values())
     result = run(statements + [(f"load {name}", [position]) for name, position in loads.items()])
     assert (result.stdout, result.returncode) == report(cases, loads, False), result
 
