@@ -122,8 +122,17 @@ fn split_term(text: Str) -> (Fraction, Str)? {
   (try Fraction.parse(before), name)
 }
 
+// Either there's no `bearing`, or every combination has a limit.
+spec fn Draft.limits_all_or_none(self) -> Bool {
+  @general_limit is not none
+    or @own_limits.is_empty()
+    or every name, _ in @combinations { @own_limits.has(name) }
+}
+
 // Fails on the earliest line whose name has nothing to match it.
 fn Draft.match_names(self) {
+  claim if succeeds { @limits_all_or_none() }
+
   // A name that's unknown may be a slip for one that then seems to be left out.
   var unmatched = @unknown_names()
   if unmatched.is_empty() { unmatched = @unused_actions() + @missing_limits() }
@@ -172,6 +181,8 @@ fn Draft.unused_actions(self) -> List<Mistake> {
 }
 
 fn Draft.missing_limits(self) -> List<Mistake> {
+  claim result.is_empty() == @limits_all_or_none()
+
   var missing = List<Mistake>()
   if @general_limit is none and @own_limits.is_empty() { return missing }
 
@@ -195,6 +206,10 @@ fn Draft.limit_of(self, name: Str) -> Limit? {
 
 // The names have to have been matched.
 fn Draft.combine(self) -> Map<CombinationName, Combination> {
+  claim every name, combination in result {
+    @combinations.has(name) and combination.limit == @limit_of(name)
+  }
+
   var combined = Map<CombinationName, Combination>()
   for name, combination in @combinations {
     var action = Action.nothing()

@@ -24,11 +24,7 @@ pub type Design {
   claim every _, washout in @washouts { @footing.contact(washout.portions) == washout.ground }
 
   // Every washout has less ground than full support.
-  claim every _, washout in @washouts {
-    if washout.ground is some(left) {
-      not @full_support.section.integral(:one).is_at_most(left.section.integral(:one))
-    }
-  }
+  claim every _, washout in @washouts { washout.leaves_less_than(@full_support) }
 
   // A report that counts overloads leaves no combination out of that count.
   claim (every _, combination in @combinations { combination.limit is not none })
@@ -36,6 +32,11 @@ pub type Design {
 
 // The shapes that wash away together, and the ground that they leave, if any.
 pub data Washout { portions: List<Polygon>, ground: Contact? }
+
+spec fn Washout.leaves_less_than(self, whole: Contact) -> Bool {
+  left = @ground else return true
+  not whole.section.integral(:one).is_at_most(left.section.integral(:one))
+}
 
 // A mistake of the whole file counts as coming after every line.
 pub data Mistake { message: Text, line: Int = Int.max_value() }
@@ -92,6 +93,12 @@ fn wash_away(
   full_support: Contact,
   drafts: Map<Text, WashoutDraft>,
 ) -> Map<Text, Washout> {
+  claim if succeeds {
+    every _, washout in result {
+      footing.contact(washout.portions) == washout.ground and washout.leaves_less_than(full_support)
+    }
+  }
+
   full_area = full_support.section.area()
   var washouts = Map<Text, Washout>()
   for name, draft in drafts {
@@ -107,6 +114,8 @@ fn wash_away(
 }
 
 fn Draft.add_all(edit self, lines: [List<u8>]) {
+  claim if succeeds { @limits_all_or_none() }
+
   var mistakes = List<Mistake>()
   {
     each_statement(lines, statement => @add(statement))
