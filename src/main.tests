@@ -953,3 +953,98 @@ test "an undercut that can't be carried out is refused, with its line" with scen
     expect run_command("-", input: pad + statements) == refusal(message)
   })
 }
+
+test "one piece of a washout may miss, and an accent keeps two names apart" with scenarios {
+  design = """
+    outline 0,0 6000,0 6000,4000 0,4000
+    force D 3000 3000,2000
+    force L 600 3000,2000
+    combination D+L 1*D 1*L
+    combination 1.2D+1.6L 1.2*D 1.6*L
+    bearing D+L 200
+    bearing 1.2D+1.6L 300
+    washout érosion 7000,0 8000,0 8000,4000
+    undercut érosion 6000,0 6000,4000 500
+    undercut EROSION 0,0 6000,0 100
+
+    """
+  expected = """
+    Full support
+      area (mm^2)       24000000
+      center (mm)       (3000, 2000)
+      Ixx (mm^4)        32000000000000
+      Iyy (mm^4)        72000000000000
+      Ixy (mm^4)        0
+      kern (mm)         (2000, 2000)
+                        (3000, 1333.333)
+                        (4000, 2000)
+                        (3000, 2666.667)
+      combination D+L passes
+        force (kN)      3600
+        resultant (mm)  (3000, 2000)
+        least (kPa)     150
+        greatest (kPa)  150
+        allowed (kPa)   200
+      combination 1.2D+1.6L passes
+        force (kN)      4560
+        resultant (mm)  (3000, 2000)
+        least (kPa)     190
+        greatest (kPa)  190
+        allowed (kPa)   300
+
+    Washout érosion
+      area (mm^2)       22000000
+      center (mm)       (2750, 2000)
+      Ixx (mm^4)        29333333333333.333
+      Iyy (mm^4)        55458333333333.333
+      Ixy (mm^4)        0
+      kern (mm)         (1833.333, 2000)
+                        (2750, 1333.333)
+                        (3666.667, 2000)
+                        (2750, 2666.667)
+      combination D+L OVERLOADS
+        force (kN)      3600
+        resultant (mm)  (3000, 2000)
+        least (kPa)     119.008
+        greatest (kPa)  208.264
+        allowed (kPa)   200
+        greatest at     (5500, 0)
+                        (5500, 4000)
+      combination 1.2D+1.6L passes
+        force (kN)      4560
+        resultant (mm)  (3000, 2000)
+        least (kPa)     150.744
+        greatest (kPa)  263.802
+        allowed (kPa)   300
+
+    Washout EROSION
+      area (mm^2)       23400000
+      center (mm)       (3000, 2050)
+      Ixx (mm^4)        29659500000000
+      Iyy (mm^4)        70200000000000
+      Ixy (mm^4)        0
+      kern (mm)         (2000, 2050)
+                        (3000, 1400)
+                        (4000, 2050)
+                        (3000, 2700)
+      combination D+L passes
+        force (kN)      3600
+        resultant (mm)  (3000, 2000)
+        least (kPa)     142.012
+        greatest (kPa)  165.680
+        allowed (kPa)   200
+      combination 1.2D+1.6L passes
+        force (kN)      4560
+        resultant (mm)  (3000, 2000)
+        least (kPa)     179.882
+        greatest (kPa)  209.862
+        allowed (kPa)   300
+
+    6 load checks, 0 failed, 1 overloaded
+
+    """
+  with_tool(() => {
+    expect run_command("--rounded -", input: design)
+      == CommandResult { exit_code: 1, stdout: expected }
+  })
+}
