@@ -1,7 +1,7 @@
 # Notes
 
 ## Open questions about the spec
-- What should an undercut do on a side whose length is irrational, such as the 45° nose of examples/pier.txt? Its rectangle's inner corners then aren't fractions, so it can't be carried out without rounding them, which rule 4 forbids. For now it's refused, at any depth, with a message that says to write a washout. Level and upright sides always work, and so do slopes such as 3 in 4 or 5 in 12. Should the corners be rounded instead, and if so, how finely and which way?
+None.
 
 ## Rules that must always hold
 1. A load passes exactly when no corner has negative pressure.

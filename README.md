@@ -29,7 +29,7 @@ It exits with 0 if every check passes, 1 if any fails or overloads, 2 if the inp
 - A load is where the resultant of all the downward forces stands, the footing's own weight included.
 - A washout may reach outside the footing, overlap a hole or cut the support in two. Each is checked by itself, but those with the same name wash away together.
 - A name is refused if its washouts and undercuts together take no ground from under the footing. Touching its edge, or lying in a hole, takes none. One piece may miss if another of that name doesn't. This is reported on the first of their lines, and only if the file has no other mistake.
-- Two washout names that differ only in capital and small letters, such as `Flood` and `flood` or `érosion` and `ÉROSION`, are refused. For this, i, ı, I and İ count as one letter, so `kır` and `kir` are refused too. This doesn't apply to a load's name. Look-alike letters from different alphabets, such as a Latin and a Cyrillic A, stay different, so names that differ in those are separate washouts.
+- Two washout names that differ only in capital and small letters, such as `Flood` and `flood` or `érosion` and `ÉROSION`, are refused. For this, i, ı, I and İ count as one letter, so `kır` and `kir` are refused too. This doesn't apply to a load's name.
 
 ## Undercuts
 
@@ -146,11 +146,25 @@ After the scour, the same 3,600 kN stands on 22 m², and `service` and `storm` o
 - A combination `FAILS` if any corner has negative pressure. Its rows then end with `least` and `lifts most at`, since a plane understates the greatest pressure once a corner lifts. Where no ground is left, it fails and has no rows.
 - Otherwise it `OVERLOADS` if any corner is above its limit. Otherwise it `passes`, also when it's exactly at the limit, or the file has no `bearing`.
 
+## Limits
+
+None of these is refused, so watch for them:
+- `moment wind 4,500` means 4 and 500 kN m, and not 4,500. No number has a thousands separator.
+- An action's line that's repeated counts twice.
+- Washout names that differ in an accent or a kind of dash are separate, as `érosion` and `EROSION` are. So are those with look-alike letters from different alphabets, such as a Latin and a Cyrillic A.
+- Draw a washout well past the outline, since a sliver of ground that's left still counts, and its tip is a corner.
+- Long decimals slow a run. Coordinates with 13 decimals have taken 20 to 50 times as long as whole millimeters.
+
 ## What's proved, and what's tested
 
 The proofs cover every run that finishes. They don't rule out a panic or a very long run, and they rely on the library's arithmetic.
 
-They don't cover reading the file, gathering a combination's terms, cutting holes and washouts out of the outline, or rounding and laying out the rows. Those are only tested, so each rule below holds for what was read and for the ground that was found.
+Apart from three rules about what's accepted, they don't cover reading the file, gathering a combination's terms, cutting holes and washouts out of the outline, or rounding and laying out the rows. Those are only tested, so each rule below holds for what was read and for the ground that was found.
+
+**Proved of each file that's accepted:**
+- No combination's name holds a `*`.
+- Either every combination has a limit or none has.
+- The ground that's found after each washout has less area than full support.
 
 **Proved of each shape:**
 - It's accepted exactly when it has at least three corners, repeats none, and doesn't touch or cross itself. It's then kept with the sides that were listed. A last corner that repeats the first is dropped before this, in reading.
@@ -192,7 +206,7 @@ They don't cover reading the file, gathering a combination's terms, cutting hole
 **Only tested:**
 - Finding the edges that holes and washouts leave, which includes cutting out the right shapes, storing each shape counterclockwise, and refusing holes that stick out or leave nothing.
 - That each of the kern's listed corners is a real one, and that they go around it once.
-- Reading the file, and which mistake or flaw is named. That includes refusing a statement that goes on after a comment line, washout names that differ only in capitals, and a combination's name that has a `*`.
+- Reading the file, and which mistake or flaw is named. That includes refusing a statement that goes on after a comment line, and washout names that differ only in capitals. It also includes that no good file is refused for a `*`, a missing limit or a washout that misses.
 - Finding the outline's sides from corner to corner.
 - That a good undercut is carried out unless its side's length is irrational, and that it joins the washout of its name.
 - Which statements add up to an action, which actions and factors to a combination, and which limit it gets. Each single conversion, sum and product in that is proved exact.
@@ -201,7 +215,7 @@ They don't cover reading the file, gathering a combination's terms, cutting hole
 - That the rows show their labels, keep their order and hold nothing more, such as a stray sign or digit.
 - The position that a load's line shows.
 
-test/reference.py compares the whole report, byte for byte, with an independent model's on 300 random footings. Each has several loads, many on or just past the kern's edge, and up to three washouts, with its numbers written in every form that the input allows. Each is also run with seven combinations, whose forces are downward, zero or upward, and many of whose limits are at or just beside the greatest pressure. Another 300 footings, most of them turned at an angle, get twelve undercuts each, which have to be carried out or refused as the model says. The tests in src/ add textbook shapes and generated ones.
+test/reference.py compares the whole report, byte for byte, with an independent model's on 300 random footings. Each has several loads, many on or just past the kern's edge, and up to three washouts, with its numbers written in every form that the input allows. A name that takes no ground has to be refused. Each footing is also run with seven combinations, whose forces are downward, zero or upward, and many of whose limits are at or just beside the greatest pressure. Another 300 footings, most of them turned at an angle, get twelve undercuts each, which have to be carried out or refused as the model says. The tests in src/ add textbook shapes and generated ones.
 
 ## Speed
 

@@ -28,7 +28,7 @@ const output_lost = 3
 //     bearing NAME P
 //
 // Washouts with one name wash away together, and have to take some ground from under the footing.
-// Two of their names can't differ only in capitals, counting i, ı, I and İ as one letter.
+// Two washouts' names can't differ only in capitals, counting i, ı, I and İ as one letter.
 //
 // An undercut is a washout of the rectangle that reaches DEPTH in under the footing, from the
 // stretch between two points on one side of the outline. It's refused on a side whose length is
