@@ -210,7 +210,6 @@ Apart from three rules about what's accepted, they don't cover reading the file,
 - Finding the outline's sides from corner to corner.
 - That a good undercut is carried out unless its side's length is irrational, and that it joins the washout of its name.
 - Which statements add up to an action, which actions and factors to a combination, and which limit it gets. Each single conversion, sum and product in that is proved exact.
-- That a file without combinations gets the report that it did before there were any, and likewise one without undercuts.
 - Rounding, and putting fractions in lowest terms. Telling whether two points are the same relies on lowest terms too.
 - That the rows show their labels, keep their order and hold nothing more, such as a stray sign or digit.
 - The position that a load's line shows.
