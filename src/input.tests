@@ -743,3 +743,30 @@ test "a washout that takes no ground is reported only if there's no other mistak
   expect complaint_of(far + other) == complaint_of("\n{other}")
   expect complaint(far) == "there's no outline"
 }
+
+test "a statement that's cut short by a comment line is blamed just for a wrong word" {
+  above = "load a 1,1\nweight w 1\ncombination c 1*w\nbearing 1\nbearing c 1\n"
+  (statement, is_wrong) = each(
+    ("outline", true),
+    ("load a", true),
+    ("combination c", true),
+    ("force f x", true),
+    ("undercut u 0,0 x", true),
+    ("undercut u 0,0 6,0 1 0", true),
+    ("bearing c x", true),
+    ("hole 1,1 2,2 3,3", false),
+    ("load b 1,1 2,2", false),
+    ("combination d", false),
+    ("undercut u 0,0 6,6 1", false),
+    ("bearing x", false),
+    ("bearing 2", false),
+    ("bearing c 2", false),
+  )
+  expect complaint_of("{above}{statement}\n# A remark\n1")
+    == if is_wrong { complaint_of(above + statement) } else { goes_on_at(9) }
+}
+
+test "a hole below a combination isn't blamed before the load that takes that one's name" {
+  expect complaint_of("combination c 1*a\nhole 5,5 7,5 5,6\nload c 1,1")
+    == "line 2: this combination has the name of the load on line 4"
+}

@@ -1048,3 +1048,162 @@ test "one piece of a washout may miss, and an accent keeps two names apart" with
       == CommandResult { exit_code: 1, stdout: expected }
   })
 }
+
+test "a file may begin with a byte order mark, and have no loads" with scenarios {
+  expected = """
+    Full support
+      area (mm^2)       9000000
+      center (mm)       (2000, 1000)
+      Ixx (mm^4)        4500000000000
+      Iyy (mm^4)        18000000000000
+      Ixy (mm^4)        -4500000000000
+      kern (mm)         (1500, 750)
+                        (3000, 750)
+                        (1500, 1500)
+
+    0 load checks, 0 failed
+
+    """
+  with_tool(() => {
+    scenarios.write_file("wedge.txt", "\u{feff}outline 0,0 0,3000 6000,0\r\n")
+    expect run_command("wedge.txt") == CommandResult { exit_code: 0, stdout: expected }
+  })
+}
+
+test "a channel that cuts the support in two can widen the kern" with scenarios {
+  design = """
+    outline 0,0 6000,0 6000,4000 0,4000
+    load edge 4000,2000
+    load past 4000.001,2000
+    load far 4500,2000
+    washout channel 2000,-100 4000,-100 4000,4100 2000,4100
+
+    """
+  expected = """
+    Full support
+      area (mm^2)       24000000
+      center (mm)       (3000, 2000)
+      Ixx (mm^4)        32000000000000
+      Iyy (mm^4)        72000000000000
+      Ixy (mm^4)        0
+      kern (mm)         (2000, 2000)
+                        (3000, 1333.333)
+                        (4000, 2000)
+                        (3000, 2666.667)
+      load edge at (4000, 2000) passes
+        least pressure  0
+      load past at (4000.001, 2000) FAILS
+        least pressure  -0.000
+        lifts most at   (0, 0)
+                        (0, 4000)
+      load far at (4500, 2000) FAILS
+        least pressure  -0.500
+        lifts most at   (0, 0)
+                        (0, 4000)
+
+    Washout channel
+      area (mm^2)       16000000
+      center (mm)       (3000, 2000)
+      Ixx (mm^4)        21333333333333.333
+      Iyy (mm^4)        69333333333333.333
+      Ixy (mm^4)        0
+      kern (mm)         (1555.556, 2000)
+                        (3000, 1333.333)
+                        (4444.444, 2000)
+                        (3000, 2666.667)
+      load edge at (4000, 2000) passes
+        least pressure  0.308
+      load past at (4000.001, 2000) passes
+        least pressure  0.308
+      load far at (4500, 2000) FAILS
+        least pressure  -0.038
+        lifts most at   (0, 0)
+                        (0, 4000)
+
+    6 load checks, 3 failed
+
+    """
+  with_tool(() => {
+    expect run_command("--rounded -", input: design)
+      == CommandResult { exit_code: 1, stdout: expected }
+  })
+}
+
+test "a limit that's a fraction is compared exactly" with scenarios {
+  design = """
+    outline 0,0 6000,0 6000,4000 0,4000
+    force dead 1000 3000,2000
+    moment wind 0,-100
+    combination calm 1*dead
+    combination storm 1*dead 4/3*wind
+    bearing 125/3
+    washout all -1,-1 6001,-1 6001,4001 -1,4001
+
+    """
+  expected = """
+    Full support
+      area (mm^2)       24000000
+      center (mm)       (3000, 2000)
+      Ixx (mm^4)        32000000000000
+      Iyy (mm^4)        72000000000000
+      Ixy (mm^4)        0
+      kern (mm)         (2000, 2000)
+                        (3000, 4000/3) ~ (3000, 1333.333)
+                        (4000, 2000)
+                        (3000, 8000/3) ~ (3000, 2666.667)
+      combination calm passes
+        force (kN)      1000
+        resultant (mm)  (3000, 2000)
+        least (kPa)     125/3 ~ 41.667
+        greatest (kPa)  125/3 ~ 41.667
+        allowed (kPa)   125/3 ~ 41.667
+      combination storm OVERLOADS
+        force (kN)      1000
+        resultant (mm)  (3000, 5600/3) ~ (3000, 1866.667)
+        least (kPa)     100/3 ~ 33.333
+        greatest (kPa)  50
+        allowed (kPa)   125/3 ~ 41.667
+        greatest at     (0, 0)
+                        (6000, 0)
+
+    Washout all
+      no ground is left under the footing
+      combination calm FAILS
+      combination storm FAILS
+
+    4 load checks, 2 failed, 1 overloaded
+
+    """
+  with_tool(() => {
+    expect run_command("-", input: design) == CommandResult { exit_code: 1, stdout: expected }
+  })
+}
+
+test "of several mistakes, just the first is printed" with scenarios {
+  (design, message) = each(
+    (
+      "{pad}washout s 0,0 2000,2000 2000,0 0,2000\nload a 3000,2000\n",
+      "line 2: the washout crosses itself at (1000, 1000)",
+    ),
+    (
+      "hole 5000,1000 7000,1000 5000,2000\n{pad}undercut u 0,0 6000,4000 500\nlaod a 3000,2000\n",
+      "line 1: the hole reaches outside the outline",
+    ),
+    (
+      "{pad}washout far 7000,0 8000,0 8000,100\nweight ice 2\nundercut u 0,0 6000,4000 500\n"
+        + "force dead 3600 3000,2000\ncombination c 1*dead 1*wnd\n",
+      "line 4: the undercut's points aren't both on one side of the outline",
+    ),
+    (
+      "{pad}force dead 3600 3000,2000\ncombination storm 1*dead\nbearing storm\n"
+        + "# from the soil report\n  250\n",
+      "line 6: a statement can't go on after a comment line",
+    ),
+    (
+      "{pad}load a 3000,2000\nwashout far 7000,0 8000,0 8000,100\n"
+        + "hole 0,0 6000,0 6000,4000\nhole 0,0 6000,4000 0,4000\n",
+      "the holes leave nothing of the footing",
+    ),
+  )
+  with_tool(() => { expect run_command("-", input: design) == refusal(message) })
+}
