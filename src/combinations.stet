@@ -129,21 +129,6 @@ spec fn Draft.limits_all_or_none(self) -> Bool {
     or every name, _ in @combinations { @own_limits.has(name) }
 }
 
-// Fails on the earliest line whose name has nothing to match it.
-fn Draft.match_names(self) {
-  claim if succeeds { @limits_all_or_none() }
-
-  // A name that's unknown may be a slip for one that then seems to be left out.
-  var unmatched = @unknown_names()
-  if unmatched.is_empty() { unmatched = @unused_actions() + @missing_limits() }
-
-  if @general_limit is some(general) and @combinations.is_empty() {
-    unmatched.push(mistake_on(general.line, "a limit is only for combinations, and there are none"))
-  }
-
-  if unmatched.min_by(mistake => mistake.line) is some(first) { fail first }
-}
-
 fn Draft.unknown_names(self) -> List<Mistake> {
   var unknown = List<Mistake>()
   for _, combination in @combinations {
@@ -198,6 +183,11 @@ fn Draft.missing_limits(self) -> List<Mistake> {
   }
 
   missing
+}
+
+fn Draft.needless_limit(self) -> Mistake? {
+  if not @combinations.is_empty() { return none }
+  mistake_on((try @general_limit).line, "a limit is only for combinations, and there are none")
 }
 
 fn Draft.limit_of(self, name: Str) -> Limit? {

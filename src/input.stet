@@ -6,6 +6,7 @@ import ./contact { Contact }
 import ./footing { Footing }
 import ./fraction { Fraction }
 import ./geometry { Point }
+import ./mistake { Mistake, mistake_on }
 import ./polygon { Flaw, Polygon }
 import ./undercut { Depth, Undercut }
 
@@ -38,18 +39,15 @@ spec fn Washout.leaves_less_than(self, whole: Contact) -> Bool {
   not whole.section.integral(:one).is_at_most(left.section.integral(:one))
 }
 
-// A mistake of the whole file counts as coming after every line.
-pub data Mistake { message: Text, line: Int = Int.max_value() }
-
 type Word { text: Text, line: Int, touches_comment: Bool = false }
 
 // If it tries to go on after a comment line, its operands stop there, and `overrun` says so.
 type Statement { keyword: Word, operands: List<Word>, overrun: Mistake? = none }
 
-// What has been read so far. Each hole keeps its keyword, for the line number.
+// What has been read so far.
 type Draft {
   outline: Polygon? = none,
-  holes: List<(Word, Polygon)> = [],
+  holes: List<HoleDraft> = [],
   loads: Map<Text, Point> = Map(),
   actions: Map<Text, ActionDraft> = Map(),
   combinations: Map<CombinationName, CombinationDraft> = Map(),
@@ -61,6 +59,8 @@ type Draft {
   washouts_by_letters: Map<Text, Word> = Map(),
 }
 
+type HoleDraft { line: Int, shape: Polygon }
+
 // All the washouts and undercuts that share a name, and the line of the first.
 type WashoutDraft { line: Int, portions: List<Polygon> = [] }
 
@@ -70,22 +70,43 @@ type UndercutDraft { line: Int, name: Text, undercut: Undercut }
 const keywords =
   "outline, hole, load, washout, undercut, force, moment, weight, combination or bearing"
 
+// Only one mistake is reported, and this is the only function that chooses between the kinds. Each
+// check that it calls gives its first mistake, or else all of them.
 pub fn parse(lines: [List<u8>]) -> Design {
-  var draft = Draft {}
-  draft.add_all(lines) catch mistake {
-    // Holes are tested all at once at the end, so one of them may be an earlier mistake.
-    earlier = draft.holes.filter(((keyword, _)) => keyword.line < mistake.line)
-    if draft.outline is some(outline) { _ = build_footing(outline, earlier) }
-    fail mistake
+  var draft = Draft {}, mistakes = List<Mistake>()
+  {
+    // Reading stops at a wrong statement. The names aren't matched then, since that statement may
+    // have been meant to supply one.
+    each_statement(lines, statement => draft.add(statement))
+
+    // A name that's unknown may be a slip for one that then seems to be left out.
+    mistakes = draft.unknown_names()
+    if mistakes.is_empty() { mistakes = draft.unused_actions() + draft.missing_limits() }
+    if draft.needless_limit() is some(mistake) { mistakes.push(mistake) }
+  } catch mistake {
+    mistakes.push(mistake)
   }
 
+  // Undercuts and holes can't be judged without an outline, so a missing one comes after the above.
+  outline = draft.outline.take()
+    else fail earliest(mistakes) else Mistake { reason: "there's no outline" }
+
+  // The earliest line is blamed, and that may be an undercut or a hole that was read before.
+  draft.place_undercuts(outline) catch mistake { mistakes.push(mistake) }
+  first = earliest(mistakes)
+  if first is some(mistake) { draft.holes.retain(hole => hole.line < mistake.position()) }
+  footing = build_footing(outline, draft.holes)
+  if first is some(mistake) { fail mistake }
+
+  // A washout that takes no ground comes last.
   combinations = draft.combine()
-  Draft { outline, holes, loads, washouts, .. } = take draft
-  footing = build_footing(outline else fail Mistake { message: "there's no outline" }, holes)
+  Draft { loads, washouts, .. } = take draft
   full_support = footing.contact([]) else panic("a footing's holes leave something of it")
   washed = wash_away(footing, full_support, washouts)
   Design { footing, full_support, loads, combinations, washouts: washed }
 }
+
+fn earliest(mistakes: [Mistake]) -> Mistake? { mistakes.min_by(mistake => mistake.position()) }
 
 // A washout that takes nothing is likely to have a mistyped number.
 fn wash_away(
@@ -113,22 +134,6 @@ fn wash_away(
   washouts
 }
 
-fn Draft.add_all(edit self, lines: [List<u8>]) {
-  claim if succeeds { @limits_all_or_none() }
-
-  var mistakes = List<Mistake>()
-  {
-    each_statement(lines, statement => @add(statement))
-    @match_names()
-  } catch mistake {
-    mistakes.push(mistake)
-  }
-
-  // What was read before that mistake may hold an earlier one, which takes two statements to show.
-  @wash_away_undercuts() catch mistake { mistakes.push(mistake) }
-  if mistakes.min_by(mistake => mistake.line) is some(first) { fail first }
-}
-
 fn Draft.add(edit self, statement: Statement) {
   keyword = statement.keyword
   match keyword.text {
@@ -136,7 +141,10 @@ fn Draft.add(edit self, statement: Statement) {
       if @outline is not none { fail keyword.mistake("there's already an outline") }
       @outline = parse_polygon(keyword, statement.points())
     }
-    "hole" => @holes.push((keyword, parse_polygon(keyword, statement.points())))
+    "hole" => @holes.push(HoleDraft {
+      line: keyword.line,
+      shape: parse_polygon(keyword, statement.points()),
+    })
     "washout" => {
       name = @admit_washout(statement)
       @washouts[name].portions.push(parse_polygon(keyword, statement.points(skip: 1)))
@@ -172,8 +180,8 @@ fn Draft.add(edit self, statement: Statement) {
   }
 }
 
-fn Draft.wash_away_undercuts(edit self) {
-  outline = @outline else return
+// Adds each undercut's rectangle to the washout of its name.
+fn Draft.place_undercuts(edit self, outline: Polygon) {
   sides = outline.whole_sides()
   for draft in @undercuts {
     rectangle = draft.undercut.rectangle(sides) catch obstacle {
@@ -357,11 +365,11 @@ fn describe(flaw: Flaw) -> Text {
   }
 }
 
-fn build_footing(take outline: Polygon, holes: [(Word, Polygon)]) -> Footing {
-  Footing(outline, holes.map(((_, hole)) => hole)) catch problem {
+fn build_footing(take outline: Polygon, holes: [HoleDraft]) -> Footing {
+  Footing(outline, holes.map(hole => hole.shape)) catch problem {
     fail match problem {
-      :sticks_out(index) => holes[index].0.mistake("the hole reaches outside the outline")
-      :leave_nothing => Mistake { message: "the holes leave nothing of the footing" }
+      :sticks_out(index) => mistake_on(holes[index].line, "the hole reaches outside the outline")
+      :leave_nothing => Mistake { reason: "the holes leave nothing of the footing" }
     }
   }
 }
@@ -371,7 +379,3 @@ fn Word.unexpected(self, wanted: Str) -> Mistake {
 }
 
 fn Word.mistake(self, message: Str) -> Mistake { mistake_on(@line, message) }
-
-fn mistake_on(line: Int, message: Str) -> Mistake {
-  Mistake { message: "line {line}: {message}", line }
-}

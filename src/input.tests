@@ -5,7 +5,7 @@ const square = "outline 0,0 6,0 6,6 0,6\n"
 fn design_of(text: [u8]) -> Design { parse(text.split('\n').map(line => copy line)) }
 
 fn complaint(text: [u8]) -> Text {
-  _ = design_of(text) catch mistake { return mistake.message }
+  _ = design_of(text) catch mistake { return mistake.message() }
   "accepted"
 }
 

@@ -90,7 +90,7 @@ fn main() -> u8 {
   options = cli.read<Options>("footing") catch e { return cli.report(e) }
   lines = read_lines(options.file) catch e { return io.report(bad_input, "footing: {e}") }
   design = input.parse(lines) catch mistake {
-    return io.report(bad_input, "footing: {system.unquoted_line(mistake.message)}")
+    return io.report(bad_input, "footing: {system.unquoted_line(mistake.message())}")
   }
 
   results = Report.of(design, Style { rounded_only: options.rounded })
