@@ -33,21 +33,20 @@ fn Draft.add_action(
 
 fn parse_force(statement: Statement) -> Action {
   form = "a force has a name, a number and one position x,y"
-  size = statement.operands.get(1) else fail statement.miscounted(form)
-  kilonewtons = size.number()
-  [position] = statement.points(skip: 2) else fail statement.miscounted(form)
+  kilonewtons = statement.required_operand(1, form).number()
+  [position] = statement.points(skip: 2) else fail statement.keyword.mistake(form)
   Action.of_force(kilonewtons, position)
 }
 
 fn parse_moment(statement: Statement) -> Action {
-  pairs = statement.parse_operands(1, word => word.moments())
-  [pair] = pairs else fail statement.miscounted("a moment has a name and one pair a,b")
+  pairs = statement.parse_operands(1, parse_moments)
+  [pair] = pairs else fail statement.keyword.mistake("a moment has a name and one pair a,b")
   Action.of_moments(pair)
 }
 
 fn parse_weight(statement: Statement) -> Action {
   numbers = statement.parse_operands(1, word => word.number())
-  [pressure] = numbers else fail statement.miscounted("a weight has a name and one number")
+  [pressure] = numbers else fail statement.keyword.mistake("a weight has a name and one number")
   Action.of_weight(pressure)
 }
 
@@ -63,7 +62,7 @@ fn Draft.add_combination(edit self, statement: Statement) {
 
   var named = Set<Text>()
   terms = statement.parse_operands(1, word => {
-    term = word.term()
+    term = parse_term(word)
     action = @admit(term.action)
     if named.has(action) { fail word.mistake("this combination already names {action}") }
     named.add(action)
@@ -80,12 +79,8 @@ fn Draft.add_combination(edit self, statement: Statement) {
 fn Draft.add_limit(edit self, statement: Statement) {
   keyword = statement.keyword
   form = "a bearing has one number, which may follow a combination's name"
-  if statement.operands.is_empty() { fail statement.miscounted(form) }
-
-  // If the statement was cut short, its only word may be a name.
-  if statement.operands is [word] {
-    if statement.overrun is some(mistake) { fail mistake }
-    limit = word.limit()
+  if statement.operand(1) is none {
+    limit = parse_limit(statement.required_operand(0, form))
     if @general_limit is not none {
       fail keyword.mistake("there's already a limit for every combination")
     }
@@ -95,24 +90,22 @@ fn Draft.add_limit(edit self, statement: Statement) {
   }
 
   name = @admit(statement.name())
-  [limit] = statement.parse_operands(1, word => word.limit()) else fail keyword.mistake(form)
+  [limit] = statement.parse_operands(1, parse_limit) else fail keyword.mistake(form)
   if @own_limits.has(name) { fail keyword.mistake("there's already a limit for {name}") }
   @own_limits[name] = LimitDraft { line: statement.name().line, limit }
 }
 
-fn Word.limit(self) -> Limit { Limit.of(@number()) else fail @unexpected("a limit above 0") }
-
-fn Word.number(self) -> Fraction {
-  Fraction.parse(@text) else fail @unexpected("a number such as 1200 or -12.5")
+fn parse_limit(word: Word) -> Limit {
+  Limit.of(word.number()) else fail word.unexpected("a limit above 0")
 }
 
-fn Word.moments(self) -> Point {
-  Point.parse(@text) else fail @unexpected("two moments such as 1200,-350.5")
+fn parse_moments(word: Word) -> Point {
+  Point.parse(word.text) else fail word.unexpected("two moments such as 1200,-350.5")
 }
 
-fn Word.term(self) -> Term {
-  (factor, name) = split_term(@text) else fail @unexpected("a term such as 1.5*wind")
-  Term { factor, action: Word { ..self, text: name }.as_name() }
+fn parse_term(word: Word) -> Term {
+  (factor, name) = split_term(word.text) else fail word.unexpected("a term such as 1.5*wind")
+  Term { factor, action: Word { ..word, text: name }.as_name() }
 }
 
 fn split_term(text: Str) -> (Fraction, Str)? {

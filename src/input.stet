@@ -8,7 +8,9 @@ import ./fraction { Fraction }
 import ./geometry { Point }
 import ./mistake { Mistake, mistake_on }
 import ./polygon { Flaw, Polygon }
+import ./statement { Statement, each_statement }
 import ./undercut { Depth, Undercut }
+import ./word { Word }
 
 part combinations
 
@@ -38,11 +40,6 @@ spec fn Washout.leaves_less_than(self, whole: Contact) -> Bool {
   left = @ground else return true
   not whole.section.integral(:one).is_at_most(left.section.integral(:one))
 }
-
-type Word { text: Text, line: Int, touches_comment: Bool = false }
-
-// If it tries to go on after a comment line, its operands stop there, and `overrun` says so.
-type Statement { keyword: Word, operands: List<Word>, overrun: Mistake? = none }
 
 // What has been read so far.
 type Draft {
@@ -237,109 +234,6 @@ fn look_of(name: Str) -> Text {
   unicode.nfkc(seen.join(""))
 }
 
-// A line that begins with a letter starts a statement, and any other continues the one above. Each
-// statement is handled before the next is read, so that mistakes are found in order.
-fn each_statement(lines: [List<u8>], handle: fn(Statement) fails Mistake) {
-  var pending: Statement? = none, follows_comment = false
-  for at, line in lines {
-    lead = line.trim_start().first() else continue
-    if lead.is_letter() {
-      if pending.take() is some(finished) { handle(finished) }
-    } else if follows_comment and lead != '#' {
-      // The comment may have been this line's statement, so it mustn't join the one above.
-      overrun = mistake_on(at + 1, "a statement can't go on after a comment line")
-      if pending is some(unfinished) { handle(Statement { ..unfinished, overrun }) }
-      fail overrun
-    }
-
-    follows_comment = holds_only_comment(line)
-    words = split_words(line, at + 1)
-    first = words.first() else continue
-    if edit pending is some(statement) {
-      statement.operands.extend(words)
-    } else {
-      pending = Statement { keyword: first, operands: words[1..] }
-    }
-  }
-
-  if pending is some(finished) { handle(finished) }
-}
-
-fn holds_only_comment(line: [u8]) -> Bool {
-  (before_comment, comment) = line.cut('#')
-  comment is not none and before_comment.utf8_lossy().is_blank()
-}
-
-// Words are printed in the report and in messages, so none may hold a control character.
-fn split_words(bytes: [u8], line: Int) -> List<Word> {
-  (before_comment, comment) = bytes.cut('#')
-
-  // A load on what looks like the next line would silently go unchecked.
-  if comment is some(remark) and has_line_break(remark.utf8_lossy()) {
-    fail mistake_on(line, "this comment has a line break that isn't a line feed")
-  }
-
-  text = before_comment.utf8() else fail mistake_on(line, "this isn't UTF-8 text")
-  if text.words().any(word => word.chars.any(char => char.is_unsafe_to_print())) {
-    fail mistake_on(line, "this has a control character")
-  }
-
-  var words = text.words().map(word => Word { text: word, line })
-  if comment is not none and text == text.trim_end() and edit words.last() is some(last) {
-    last.touches_comment = true
-  }
-
-  words
-}
-
-// Returns true if an editor may show some of the comment on a later line.
-fn has_line_break(comment: Str) -> Bool {
-  lines =
-    unicode.split_where(comment, char => char is '\n'..='\r' | '\u{85}' | '\u{2028}' | '\u{2029}')
-  lines[1..].any(line => not line.is_blank())
-}
-
-fn Statement.name(self) -> Word {
-  if @operands.is_empty() and @overrun is some(mistake) { fail mistake }
-
-  // A name has no comma, so that a missing one can't swallow the first corner.
-  if @operands.first() is some(word) and not word.text.has(',') { return word.as_name() }
-
-  article = if @keyword.text == "undercut" { "an" } else { "a" }
-  fail @keyword.mistake("{article} {@keyword.text} needs a name first, with no comma in it")
-}
-
-fn Word.as_name(self) -> Word {
-  // Otherwise pier#1 and pier#2 would both be read as pier.
-  if @touches_comment {
-    fail @mistake("a name can't have a #, which starts a comment")
-  }
-
-  self
-}
-
-// A bad word is an earlier mistake than an overrun, but a part of a statement can't be judged.
-fn Statement.parse_operands<T>(
-  self,
-  skip: Size,
-  parse_word: fn(Word) -> T fails Mistake,
-) -> List<T> {
-  parsed = @operands[skip..].map(parse_word)
-  if @overrun is some(mistake) { fail mistake }
-  parsed
-}
-
-fn Statement.points(self, skip: Size = 0) -> List<Point> {
-  @parse_operands(skip, word => word.point())
-}
-
-// A statement that was cut short can't be blamed for its number of words.
-fn Statement.miscounted(self, form: Str) -> Mistake { @overrun else @keyword.mistake(form) }
-
-fn Word.point(self) -> Point {
-  Point.parse(@text) else fail @unexpected("a point such as 1200,-350.5")
-}
-
 fn parse_polygon(keyword: Word, take points: List<Point>) -> Polygon {
   // Drawing programs often close a shape by repeating its first corner.
   if points is [first, .., last] and first == last { _ = points.pop() }
@@ -348,13 +242,15 @@ fn parse_polygon(keyword: Word, take points: List<Point>) -> Polygon {
 
 fn parse_undercut(statement: Statement) -> Undercut {
   form = "an undercut has a name, two positions x,y and a depth"
-  ends = statement.operands[1..].first_items(2).map(word => word.point())
-  [one, other] = ends else fail statement.miscounted(form)
-  [depth] = statement.parse_operands(3, word => word.depth()) else fail statement.miscounted(form)
+  one = statement.required_operand(1, form).point()
+  other = statement.required_operand(2, form).point()
+  [depth] = statement.parse_operands(3, parse_depth) else fail statement.keyword.mistake(form)
   Undercut { one, other, depth }
 }
 
-fn Word.depth(self) -> Depth { Depth.of(@number()) else fail @unexpected("a depth above 0") }
+fn parse_depth(word: Word) -> Depth {
+  Depth.of(word.number()) else fail word.unexpected("a depth above 0")
+}
 
 fn describe(flaw: Flaw) -> Text {
   match flaw {
@@ -373,9 +269,3 @@ fn build_footing(take outline: Polygon, holes: [HoleDraft]) -> Footing {
     }
   }
 }
-
-fn Word.unexpected(self, wanted: Str) -> Mistake {
-  @mistake("expected {wanted}, but found \"{@text}\"")
-}
-
-fn Word.mistake(self, message: Str) -> Mistake { mistake_on(@line, message) }
