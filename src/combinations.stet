@@ -21,7 +21,7 @@ fn Draft.add_action(
   statement: Statement,
   parse_action: fn(Statement) -> Action fails Mistake,
 ) {
-  name = @admit(statement.name())
+  name = @names.admit(statement.name())
   action = parse_action(statement)
   edit known = @actions.get_or_insert_by(name, () => ActionDraft {
     line: statement.keyword.line,
@@ -53,7 +53,7 @@ fn parse_weight(statement: Statement) -> Action {
 fn Draft.add_combination(edit self, statement: Statement) {
   keyword = statement.keyword
   title = statement.name()
-  name = CombinationName.of(@admit(title))
+  name = CombinationName.of(@names.admit(title))
     else fail title.unexpected("a combination's name, with no * in it")
   if @loads.has(name) { fail keyword.mistake("there's already a load named {name}") }
   if @combinations.has(name) {
@@ -63,7 +63,7 @@ fn Draft.add_combination(edit self, statement: Statement) {
   var named = Set<Text>()
   terms = statement.parse_operands(1, word => {
     term = parse_term(word)
-    action = @admit(term.action)
+    action = @names.admit(term.action)
     if named.has(action) { fail word.mistake("this combination already names {action}") }
     named.add(action)
     term
@@ -89,7 +89,7 @@ fn Draft.add_limit(edit self, statement: Statement) {
     return
   }
 
-  name = @admit(statement.name())
+  name = @names.admit(statement.name())
   [limit] = statement.parse_operands(1, parse_limit) else fail keyword.mistake(form)
   if @own_limits.has(name) { fail keyword.mistake("there's already a limit for {name}") }
   @own_limits[name] = LimitDraft { line: statement.name().line, limit }

@@ -1,5 +1,4 @@
 // Reads the file that describes a footing. README.md gives its format.
-import unicode
 import ./action { Action }
 import ./bearing { Limit }
 import ./contact { Contact }
@@ -7,6 +6,7 @@ import ./footing { Footing }
 import ./fraction { Fraction }
 import ./geometry { Point }
 import ./mistake { Mistake, mistake_on }
+import ./names { Names }
 import ./polygon { Flaw, Polygon }
 import ./statement { Statement, each_statement }
 import ./undercut { Depth, Undercut }
@@ -52,8 +52,7 @@ type Draft {
   own_limits: Map<Text, LimitDraft> = Map(),
   washouts: Map<Text, WashoutDraft> = Map(),
   undercuts: List<UndercutDraft> = [],
-  names_by_look: Map<Text, Word> = Map(),
-  washouts_by_letters: Map<Text, Word> = Map(),
+  names: Names = Names(),
 }
 
 type HoleDraft { line: Int, shape: Polygon }
@@ -143,11 +142,11 @@ fn Draft.add(edit self, statement: Statement) {
       shape: parse_polygon(keyword, statement.points()),
     })
     "washout" => {
-      name = @admit_washout(statement)
+      name = @start_washout(statement)
       @washouts[name].portions.push(parse_polygon(keyword, statement.points(skip: 1)))
     }
     "undercut" => {
-      name = @admit_washout(statement)
+      name = @start_washout(statement)
       @undercuts.push(UndercutDraft {
         line: keyword.line,
         name,
@@ -155,7 +154,7 @@ fn Draft.add(edit self, statement: Statement) {
       })
     }
     "load" => {
-      name = @admit(statement.name())
+      name = @names.admit(statement.name())
       if @loads.has(name) { fail keyword.mistake("there's already a load named {name}") }
       if @combinations.get(name) is some(namesake) {
         fail mistake_on(
@@ -189,49 +188,14 @@ fn Draft.place_undercuts(edit self, outline: Polygon) {
   }
 }
 
-// Portions wash away together by name, so names that look the same have to be the same.
-fn Draft.admit(edit self, name: Word) -> Text {
-  first = @names_by_look.get_or_insert(look_of(name.text), name)
-  if first.text != name.text {
-    fail name.mistake("this name looks like the one on line {first.line}, but has other characters")
-  }
-
-  name.text
-}
-
 // A new name gets an empty washout, which keeps its line and its place in the report.
-fn Draft.admit_washout(edit self, statement: Statement) -> Text {
-  name = statement.name()
-  admitted = @admit(name)
-
-  // Flood and flood are likely to be meant as one washout, while W and w may well be two loads.
-  first = @washouts_by_letters.get_or_insert(letters_of(name.text), name)
-  if first.text != name.text {
-    fail name.mistake(
-      "this name differs from the one on line {first.line} only in capital and small letters"
-    )
+fn Draft.start_washout(edit self, statement: Statement) -> Text {
+  name = @names.admit_washout(statement.name())
+  if not @washouts.has(name) {
+    @washouts[name] = WashoutDraft { line: statement.keyword.line }
   }
 
-  if not @washouts.has(admitted) {
-    @washouts[admitted] = WashoutDraft { line: statement.keyword.line }
-  }
-
-  admitted
-}
-
-// Turkish pairs I with ı and İ with i, where other languages pair I with i, so all four count as i.
-// The key has İ as an i and a dot above, which other accents may come between.
-fn letters_of(name: Str) -> Text {
-  key = unicode.nfd(unicode.name_key(look_of(name))).replace("ı", "i")
-  unicode.graphemes(key)
-    .map(letter => if letter.has('i') { letter.replace("\u{307}", "") } else { copy letter })
-    .join("")
-}
-
-// Leaves out what can't be seen, and writes each accent and ligature in one way.
-fn look_of(name: Str) -> Text {
-  seen = unicode.split_where(name, char => char.is_space() or unicode.is_default_ignorable(char))
-  unicode.nfkc(seen.join(""))
+  name
 }
 
 fn parse_polygon(keyword: Word, take points: List<Point>) -> Polygon {

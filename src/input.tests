@@ -1,3 +1,4 @@
+import unicode
 import ./helpers { Step, point, shape }
 
 const square = "outline 0,0 6,0 6,6 0,6\n"
