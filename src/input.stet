@@ -10,6 +10,7 @@ import ./names { Names }
 import ./polygon { Flaw, Polygon }
 import ./statement { Statement, each_statement }
 import ./undercut { Depth, Undercut }
+import ./washout { Washout }
 import ./word { Word }
 
 part combinations
@@ -32,14 +33,6 @@ pub type Design {
   // A report that counts overloads leaves no combination out of that count.
   claim (every _, combination in @combinations { combination.limit is not none })
     or (every _, combination in @combinations { combination.limit is none })
-
-// The shapes that wash away together, and the ground that they leave, if any.
-pub data Washout { portions: List<Polygon>, ground: Contact? }
-
-spec fn Washout.leaves_less_than(self, whole: Contact) -> Bool {
-  left = @ground else return true
-  not whole.section.integral(:one).is_at_most(left.section.integral(:one))
-}
 
 // What has been read so far.
 type Draft {
@@ -98,14 +91,14 @@ pub fn parse(lines: [List<u8>]) -> Design {
   combinations = draft.combine()
   Draft { loads, washouts, .. } = take draft
   full_support = footing.contact([]) else panic("a footing's holes leave something of it")
-  washed = wash_away(footing, full_support, washouts)
+  washed = build_washouts(footing, full_support, washouts)
   Design { footing, full_support, loads, combinations, washouts: washed }
 }
 
 fn earliest(mistakes: [Mistake]) -> Mistake? { mistakes.min_by(mistake => mistake.position()) }
 
 // A washout that takes nothing is likely to have a mistyped number.
-fn wash_away(
+fn build_washouts(
   footing: Footing,
   full_support: Contact,
   drafts: Map<Text, WashoutDraft>,
@@ -116,15 +109,10 @@ fn wash_away(
     }
   }
 
-  full_area = full_support.section.area()
   var washouts = Map<Text, Washout>()
   for name, draft in drafts {
-    ground = footing.contact(draft.portions)
-    if ground is some(left) and left.section.area().compare(full_area) >= 0 {
-      fail mistake_on(draft.line, "the washout {name} takes no ground from under the footing")
-    }
-
-    washouts[name] = Washout { portions: draft.portions, ground }
+    washouts[name] = Washout.of(footing, full_support, draft.portions)
+      else fail mistake_on(draft.line, "the washout {name} takes no ground from under the footing")
   }
 
   washouts

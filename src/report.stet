@@ -6,6 +6,7 @@ import ./geometry { Point }
 import ./input { Combination, Design }
 import ./kern
 import ./rows { Style }
+import ./washout { Washout }
 
 // The whole report or a part of it, with the numbers of checks that failed and overloaded there.
 pub type Report {
@@ -14,8 +15,8 @@ pub type Report {
   pub readonly overloads: Int = 0,
 }
 
-type Load = MapEntry<Text, Point>
-type Washout = MapEntry<Text, input.Washout>
+type NamedLoad = MapEntry<Text, Point>
+type NamedWashout = MapEntry<Text, Washout>
 
 // A combination, with its weight spread over the footing.
 type Combined { name: Text, thrust: Thrust, limit: Limit? }
@@ -31,12 +32,12 @@ spec fn outcome_on(ground: Contact?, combined: Combined) -> Outcome {
   outcome_of(contact, combined.thrust, combined.limit)
 }
 
-spec fn failures_on(ground: Contact?, loads: [Load], combinations: [Combined]) -> Int {
+spec fn failures_on(ground: Contact?, loads: [NamedLoad], combinations: [Combined]) -> Int {
   loads.count(load => not passes(ground, load.value))
     + combinations.count(combined => outcome_on(ground, combined) == :lifts)
 }
 
-spec fn failures_after(washouts: [Washout], design: Design, combinations: [Combined]) -> Int {
+spec fn failures_after(washouts: [NamedWashout], design: Design, combinations: [Combined]) -> Int {
   washouts.sum(
     washout => failures_on(washout.value.ground, design.loads.entry_list(), combinations)
   )
@@ -46,7 +47,7 @@ spec fn overloads_on(ground: Contact?, combinations: [Combined]) -> Int {
   combinations.count(combined => outcome_on(ground, combined) == :overloads)
 }
 
-spec fn overloads_after(washouts: [Washout], combinations: [Combined]) -> Int {
+spec fn overloads_after(washouts: [NamedWashout], combinations: [Combined]) -> Int {
   washouts.sum(washout => overloads_on(washout.value.ground, combinations))
 }
 
