@@ -18,8 +18,9 @@ pub type Report {
 type NamedLoad = MapEntry<Text, Point>
 type NamedWashout = MapEntry<Text, Washout>
 
-// A combination, with its weight spread over the footing.
-type Combined { name: Text, thrust: Thrust, limit: Limit? }
+// A Combination gives its weight in kPa. Here that has been spread over the footing, and is a part
+// of the thrust.
+type SpreadCombination { name: Text, thrust: Thrust, limit: Limit? }
 
 // No load passes where no ground is left.
 spec fn passes(ground: Contact?, load: Point) -> Bool {
@@ -27,56 +28,68 @@ spec fn passes(ground: Contact?, load: Point) -> Bool {
 }
 
 // Nor does any combination.
-spec fn outcome_on(ground: Contact?, combined: Combined) -> Outcome {
+spec fn outcome_on(ground: Contact?, combination: SpreadCombination) -> Outcome {
   contact = ground else return :lifts
-  outcome_of(contact, combined.thrust, combined.limit)
+  outcome_of(contact, combination.thrust, combination.limit)
 }
 
-spec fn failures_on(ground: Contact?, loads: [NamedLoad], combinations: [Combined]) -> Int {
+spec fn failures_on(
+  ground: Contact?,
+  loads: [NamedLoad],
+  combinations: [SpreadCombination],
+) -> Int {
   loads.count(load => not passes(ground, load.value))
-    + combinations.count(combined => outcome_on(ground, combined) == :lifts)
+    + combinations.count(combination => outcome_on(ground, combination) == :lifts)
 }
 
-spec fn failures_after(washouts: [NamedWashout], design: Design, combinations: [Combined]) -> Int {
+spec fn failures_after(
+  washouts: [NamedWashout],
+  design: Design,
+  combinations: [SpreadCombination],
+) -> Int {
   washouts.sum(
     washout => failures_on(washout.value.ground, design.loads.entry_list(), combinations)
   )
 }
 
-spec fn overloads_on(ground: Contact?, combinations: [Combined]) -> Int {
-  combinations.count(combined => outcome_on(ground, combined) == :overloads)
+spec fn overloads_on(ground: Contact?, combinations: [SpreadCombination]) -> Int {
+  combinations.count(combination => outcome_on(ground, combination) == :overloads)
 }
 
-spec fn overloads_after(washouts: [NamedWashout], combinations: [Combined]) -> Int {
+spec fn overloads_after(washouts: [NamedWashout], combinations: [SpreadCombination]) -> Int {
   washouts.sum(washout => overloads_on(washout.value.ground, combinations))
 }
 
 pub fn Report.of(design: Design, style: Style) -> Report {
   spec washouts = design.washouts.entry_list()
   spec intact = design.full_support
-  spec combined = spread_weights(design)
+  spec spread = spread_weights(design)
   spec checks = (design.loads.size + design.combinations.size) * (1 + washouts.size)
 
   // Every load and combination is checked on full support and after every washout, and each failure
   // or overload counts once.
   claim result.failures
-    == failures_on(intact, design.loads.entry_list(), combined)
-      + failures_after(washouts, design, combined)
-  claim result.overloads == overloads_on(intact, combined) + overloads_after(washouts, combined)
+    == failures_on(intact, design.loads.entry_list(), spread)
+      + failures_after(washouts, design, spread)
+  claim result.overloads == overloads_on(intact, spread) + overloads_after(washouts, spread)
 
   // There's a block for each of those in order, and then the counts.
   claim result.text
-    == check_case("Full support", intact, design.loads, combined, style).text
+    == check_block("Full support", intact, design.loads, spread, style).text
       + washouts.flat_map(
-        washout => check_washout(
-          design, combined, washout.key, washout.value.ground, style,
+        washout => check_block(
+          washout_title(washout.key),
+          washout.value.ground,
+          design.loads,
+          spread,
+          style,
         ).text.bytes
       )
       + decimal_with_commas(checks)
       + (if checks == 1 { " load check, " } else { " load checks, " })
       + decimal_with_commas(result.failures)
       + " failed"
-      + (if combined.any(one => one.limit is not none) {
+      + (if spread.any(one => one.limit is not none) {
         ", " + decimal_with_commas(result.overloads) + " overloaded"
       } else {
         ""
@@ -84,25 +97,23 @@ pub fn Report.of(design: Design, style: Style) -> Report {
       + "\n"
 
   combinations = spread_weights(design)
-  var report = check_case("Full support", design.full_support, design.loads, combinations, style)
+  var report = check_block("Full support", design.full_support, design.loads, combinations, style)
   spec first = report
   for at in 0..design.washouts.size {
     invariant report.text
       == first.text + washouts[..at].flat_map(
-        washout => check_washout(
-          design, combinations, washout.key, washout.value.ground, style,
+        washout => check_block(
+          washout_title(washout.key),
+          washout.value.ground,
+          design.loads,
+          combinations,
+          style,
         ).text.bytes
       )
 
-    report.add(
-      check_washout(
-        design,
-        combinations,
-        design.washouts.key_at(at),
-        design.washouts.value_at(at).ground,
-        style,
-      )
-    )
+    title = washout_title(design.washouts.key_at(at))
+    ground = design.washouts.value_at(at).ground
+    report.add(check_block(title, ground, design.loads, combinations, style))
   }
 
   count = ((design.loads.size + combinations.size) * (1 + design.washouts.size)).with_noun(
@@ -121,7 +132,7 @@ pub fn Report.of(design: Design, style: Style) -> Report {
 }
 
 // Concrete over a gap still weighs, so every block has the thrusts that full support does.
-fn spread_weights(design: Design) -> List<Combined> {
+fn spread_weights(design: Design) -> List<SpreadCombination> {
   spec given = design.combinations.entry_list()
   claim result.size == given.size
   claim every at in 0..given.size {
@@ -130,10 +141,10 @@ fn spread_weights(design: Design) -> List<Combined> {
       and result[at].limit == given[at].value.limit
   }
 
-  var spread = List<Combined>()
+  var spread = List<SpreadCombination>()
   for at in 0..design.combinations.size {
     Combination { action, limit } = design.combinations.value_at(at)
-    spread.push(Combined {
+    spread.push(SpreadCombination {
       name: design.combinations.key_at(at),
       thrust: action.on(design.full_support.section),
       limit,
@@ -149,25 +160,14 @@ fn Report.add(edit self, part: Report) {
   @overloads += part.overloads
 }
 
-fn check_washout(
-  design: Design,
-  combinations: [Combined],
-  name: Str,
-  ground: Contact?,
-  style: Style,
-) -> Report {
-  claim result.failures == failures_on(ground, design.loads.entry_list(), combinations)
-  claim result.overloads == overloads_on(ground, combinations)
-  claim result == check_case("Washout {name}", ground, design.loads, combinations, style)
+fn washout_title(name: Str) -> Text { "Washout {name}" }
 
-  check_case("Washout {name}", ground, design.loads, combinations, style)
-}
-
-fn check_case(
+// A block is the part of the report for one ground: full support, or what a washout leaves.
+fn check_block(
   title: Str,
   ground: Contact?,
   loads: Map<Text, Point>,
-  combinations: [Combined],
+  combinations: [SpreadCombination],
   style: Style,
 ) -> Report {
   spec entries = loads.entry_list()
@@ -178,7 +178,7 @@ fn check_case(
       + "\n"
       + describe_ground(ground, style)
       + entries.flat_map(load => check_load(ground, load.key, load.value, style).text.bytes)
-      + check_combinations(ground, combinations, style).text
+      + combinations.flat_map(one => check_combination(ground, one, style).text.bytes)
       + "\n"
 
   var report = Report { text: "{title}\n{describe_ground(ground, style)}", failures: 0 }
@@ -191,7 +191,15 @@ fn check_case(
     report.add(check_load(ground, loads.key_at(at), loads.value_at(at), style))
   }
 
-  report.add(check_combinations(ground, combinations, style))
+  spec with_loads = report.text
+  for at, combination in combinations {
+    invariant report.text
+      == with_loads
+        + combinations[..at].flat_map(one => check_combination(ground, one, style).text.bytes)
+
+    report.add(check_combination(ground, combination, style))
+  }
+
   report.text += "\n"
   report
 }
@@ -246,47 +254,36 @@ fn check_load(ground: Contact?, name: Str, position: Point, style: Style) -> Rep
   Report { text, failures: Int(not has_passed) }
 }
 
-fn check_combinations(ground: Contact?, combinations: [Combined], style: Style) -> Report {
-  claim result.failures == failures_on(ground, [], combinations)
-  claim result.overloads == overloads_on(ground, combinations)
-  claim result.text
-    == combinations.flat_map(one => check_combination(ground, one, style).text.bytes)
-
-  var report = Report { text: "", failures: 0 }
-  for combined in combinations { report.add(check_combination(ground, combined, style)) }
-  report
-}
-
-fn check_combination(ground: Contact?, combined: Combined, style: Style) -> Report {
-  spec expected = outcome_on(ground, combined)
+fn check_combination(ground: Contact?, combination: SpreadCombination, style: Style) -> Report {
+  spec expected = outcome_on(ground, combination)
   spec word = match expected {
     :passes => "passes"
     :lifts => "FAILS"
     :overloads => "OVERLOADS"
   }
 
-  spec heading = "  combination " + combined.name.bytes + " " + word + "\n"
+  spec heading = "  combination " + combination.name.bytes + " " + word + "\n"
   claim result.failures == Int(expected == :lifts)
   claim result.overloads == Int(expected == :overloads)
   claim if ground is some(contact) {
     result.text
       == heading
-        + describe_thrust(combined.thrust, style)
+        + describe_thrust(combination.thrust, style)
         + describe_bearing(
-          Bearing.of(contact, combined.thrust, combined.limit),
-          combined.limit,
+          Bearing.of(contact, combination.thrust, combination.limit),
+          combination.limit,
           style,
         )
   } else {
     result.text == heading
   }
 
-  bearing = ground.map(contact => Bearing.of(contact, combined.thrust, combined.limit))
+  bearing = ground.map(contact => Bearing.of(contact, combination.thrust, combination.limit))
   outcome = bearing?.outcome else Outcome.lifts
-  var text = "  combination {combined.name} {outcome.word}\n"
+  var text = "  combination {combination.name} {outcome.word}\n"
   if bearing is some(found) {
-    text += describe_thrust(combined.thrust, style)
-    text += describe_bearing(found, combined.limit, style)
+    text += describe_thrust(combination.thrust, style)
+    text += describe_bearing(found, combination.limit, style)
   }
 
   Report { text, failures: Int(outcome == :lifts), overloads: Int(outcome == :overloads) }
