@@ -1,8 +1,8 @@
 // Forces, moments and weights, and what they add up to.
 import big { Integer }
 import ./fraction { Fraction, common_factor, exact_quotient }
-import ./geometry { Point, values }
-import ./ratio { Ratio, whole }
+import ./geometry { Point, lowest_terms, values }
+import ./ratio { Ratio, factor_cancels, whole }
 import ./section { Section }
 import ./vector { Vector }
 
@@ -88,15 +88,27 @@ pub fn Action.of_force(kilonewtons: Fraction, at: Point) -> Action {
 }
 
 // The two moments are in kN m, and press down the sides with greater x and greater y.
-pub fn Action.of_moments(pair: Point) -> Action {
-  spec given = pair.ratios()
-  claim result.comes_to(whole(0), given.0.times(whole(1000)), given.1.times(whole(1000)), whole(0))
+pub fn Action.of_moments(toward_x: Fraction, toward_y: Fraction) -> Action {
+  claim result.comes_to(
+    whole(0),
+    toward_x.ratio().times(whole(1000)),
+    toward_y.ratio().times(whole(1000)),
+    whole(0),
+  )
 
+  // Every combination that names these works with their denominator, so it's kept short.
+  (x, y, denominator) = lowest_terms(
+    toward_x.numerator.mul(toward_y.denominator),
+    toward_y.numerator.mul(toward_x.denominator),
+    toward_x.denominator.mul(toward_y.denominator),
+  )
+  proof factor_cancels(toward_x.ratio(), toward_y.ratio().below, x.value(), denominator.value())
+  proof factor_cancels(toward_y.ratio(), toward_x.ratio().below, y.value(), denominator.value())
   Action {
     ..Action.nothing(),
-    moment_x: pair.x.mul_int(mm_per_m),
-    moment_y: pair.y.mul_int(mm_per_m),
-    denominator: pair.scale,
+    moment_x: x.mul_int(mm_per_m),
+    moment_y: y.mul_int(mm_per_m),
+    denominator,
   }
 }
 

@@ -1,4 +1,4 @@
-import ./helpers { cut, force, number, point }
+import ./helpers { cut, force, moments, number }
 
 const pad = "0,0 6000,0 6000,4000 0,4000"
 
@@ -12,7 +12,7 @@ expect total(force("2.5", "1/3,-7")) == "5/2, (1/3, -7)"
 expect total(force("100", "0,0").plus(force("300", "4000,2000"))) == "400, (3000, 1500)"
 
 test "a moment in kN m moves the resultant toward greater x and y" {
-  wind = Action.of_moments(point("1,0.5"))
+  wind = moments("1", "0.5")
   expect total(force("10", "0,0").plus(wind)) == "10, (100, 50)"
   expect total(force("10", "0,0").plus(wind.times(number("-3/2")))) == "10, (-150, -75)"
 }
@@ -36,3 +36,5 @@ test "a long sum of decimals keeps a short denominator" {
 
   expect total(sum) == "350, (1, 1)" and sum.denominator.to_int() == 100
 }
+
+expect moments("1200.000000", "0.500000").denominator.to_int() == 2

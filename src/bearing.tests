@@ -1,5 +1,5 @@
 import ./action { Action }
-import ./helpers { Peg, Site, cut, force, number, point, points }
+import ./helpers { Peg, Site, cut, force, moments, number, points }
 
 const pad = "0,0 6000,0 6000,4000 0,4000"
 
@@ -35,7 +35,7 @@ test "even pressure names every corner, a hole's too" {
 }
 
 test "with no force, any moment lifts, and none passes" {
-  expect bearing(Action.of_moments(point("0,0.000001")), none).worst == points("0,0 6000,0")
+  expect bearing(moments("0", "0.000001"), none).worst == points("0,0 6000,0")
   expect bearing(Action.nothing(), "1").outcome == :passes
 }
 

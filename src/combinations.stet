@@ -40,8 +40,9 @@ fn parse_force(statement: Statement) -> Action {
 
 fn parse_moment(statement: Statement) -> Action {
   pairs = statement.parse_operands(1, parse_moments)
-  [pair] = pairs else fail statement.keyword.mistake("a moment has a name and one pair a,b")
-  Action.of_moments(pair)
+  [(toward_x, toward_y)] =
+    pairs else fail statement.keyword.mistake("a moment has a name and one pair a,b")
+  Action.of_moments(toward_x, toward_y)
 }
 
 fn parse_weight(statement: Statement) -> Action {
@@ -99,8 +100,8 @@ fn parse_limit(word: Word) -> Limit {
   Limit.of(word.number()) else fail word.unexpected("a limit above 0")
 }
 
-fn parse_moments(word: Word) -> Point {
-  Point.parse(word.text) else fail word.unexpected("two moments such as 1200,-350.5")
+fn parse_moments(word: Word) -> (Fraction, Fraction) {
+  Fraction.parse_pair(word.text) else fail word.unexpected("two moments such as 1200,-350.5")
 }
 
 fn parse_term(word: Word) -> Term {

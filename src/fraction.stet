@@ -87,6 +87,12 @@ pub fn Fraction.parse(text: Str) -> Fraction? {
   }
 }
 
+// Reads two numbers with a comma between them, such as 1200,-350.5.
+pub fn Fraction.parse_pair(text: Str) -> (Fraction, Fraction)? {
+  (before, after) = text.cut(',')
+  (try Fraction.parse(before), try Fraction.parse(try after))
+}
+
 // Returns the fraction in lowest terms, such as 4000/3, or a whole number by itself.
 pub fn Fraction.exact(self) -> Text {
   claim any printed: Fraction {

@@ -38,8 +38,10 @@ pub spec fn turn(a: Point, b: Point, c: Point) -> Int {
   volume(a.vector(), b.vector(), c.vector()).sign()
 }
 
-fn lowest_terms(a: Integer, b: Integer, c: Integer) -> (Integer, Integer, Integer) {
+pub fn lowest_terms(a: Integer, b: Integer, c: Integer) -> (Integer, Integer, Integer) {
   claim values(result.0, result.1, result.2).is_like(values(a, b, c))
+  claim result.0.value() * c.value() == a.value() * result.2.value()
+  claim result.1.value() * c.value() == b.value() * result.2.value()
 
   factor = common_factor(a, common_factor(b, c))
   reduced = (exact_quotient(a, factor), exact_quotient(b, factor), exact_quotient(c, factor))
@@ -68,11 +70,8 @@ pub fn Point.new(x: Integer, y: Integer, scale: Integer) -> Point {
   Point { x: new_x, y: new_y, scale: new_scale }
 }
 
-// Reads two numbers with a comma between them, such as 1200,-350.5.
 pub fn Point.parse(text: Str) -> Point? {
-  (before, after) = text.cut(',')
-  x = try Fraction.parse(before)
-  y = try Fraction.parse(try after)
+  (x, y) = try Fraction.parse_pair(text)
   Point(
     x.numerator.mul(y.denominator),
     y.numerator.mul(x.denominator),

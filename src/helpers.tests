@@ -10,6 +10,7 @@ pub fn point(text: Str) -> Point { Point.parse(text) else panic("not a point") }
 pub fn points(text: Str) -> List<Point> { text.words().map(word => point(word)) }
 pub fn shape(text: Str) -> Polygon { Polygon.of(points(text)) }
 pub fn force(size: Str, at: Str) -> Action { Action.of_force(number(size), point(at)) }
+pub fn moments(a: Str, b: Str) -> Action { Action.of_moments(number(a), number(b)) }
 
 pub fn cut(outline: Str, cuts: [Str]) -> Region {
   Region.difference([shape(outline)], cuts.map(corners => shape(corners)))

@@ -1,5 +1,5 @@
 import ./action { Action }
-import ./helpers { Site, cut, force, point, points }
+import ./helpers { Site, cut, force, moments, point, points }
 
 fn pressures(outline: Str, load: Str) -> Text {
   pressure = Pressure.under(Section.of(cut(outline, [])), point(load))
@@ -42,6 +42,6 @@ fn kilopascals_under(action: Action) -> Text {
 test "a rectangle has V / A ± M / W at its corners, whichever way the force acts" {
   expect kilopascals_under(force("3600", "3500,2000")) == "75 225 225 75"
   expect kilopascals_under(force("-3600", "3500,2000")) == "-75 -225 -225 -75"
-  expect kilopascals_under(Action.of_moments(point("240,16"))) == "-11 9 11 -9"
+  expect kilopascals_under(moments("240", "16")) == "-11 9 11 -9"
   expect kilopascals_under(Action.nothing()) == "0 0 0 0"
 }

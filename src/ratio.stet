@@ -41,6 +41,11 @@ pub proof fn equals_add_up(a: Ratio, b: Ratio, same_a: Ratio, same_b: Ratio) {
   claim a.plus(b).equals(same_a.plus(same_b))
 }
 
+pub proof fn factor_cancels(ratio: Ratio, factor: Int, above: Int, below: Int) {
+  require factor > 0, above * (ratio.below * factor) == ratio.above * factor * below
+  claim above * ratio.below == ratio.above * below
+}
+
 // The ratio is this many parts of the given size.
 pub spec fn Ratio.counts(self, parts: Int, size: Int) -> Bool {
   @equals(Ratio { above: parts, below: size })
