@@ -20,19 +20,19 @@ pub fn Footing.new(take outline: Polygon, take holes: List<Polygon>) -> Footing 
 
 // Counts the holes that come before the first one that sticks out.
 fn count_inside(outline: Polygon, holes: [Polygon]) -> Size {
-  if encloses(outline, holes) { return holes.size }
+  if are_inside(holes, outline) { return holes.size }
 
   // Each test walks the whole outline, so halving is much quicker than trying each hole.
   var inside: Size = 0, end = holes.size
   while end - inside > 1 {
     middle = (inside + end) / 2
-    if encloses(outline, holes[inside..middle]) { inside = middle } else { end = middle }
+    if are_inside(holes[inside..middle], outline) { inside = middle } else { end = middle }
   }
 
   inside
 }
 
-fn encloses(outline: Polygon, holes: [Polygon]) -> Bool {
+fn are_inside(holes: [Polygon], outline: Polygon) -> Bool {
   holes.is_empty() or Region.difference(holes, [outline]).is_empty()
 }
 

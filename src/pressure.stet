@@ -2,7 +2,7 @@
 import big { Integer }
 import ./action { Thrust, mm2_per_m2 }
 import ./fraction { Fraction }
-import ./geometry { Point }
+import ./geometry { Point, values }
 import ./ratio { Ratio }
 import ./section { Section }
 import ./vector { Vector, volume }
@@ -47,9 +47,9 @@ pub spec fn Pressure.resists(self, section: Section, thrust: Thrust) -> Bool {
 // The determinant of the three equations of balance.
 pub spec fn stiffness(section: Section) -> Int {
   volume(
-    values((section.xx, section.xy, section.x)),
-    values((section.xy, section.yy, section.y)),
-    values((section.x, section.y, section.one)),
+    values(section.xx, section.xy, section.x),
+    values(section.xy, section.yy, section.y),
+    values(section.x, section.y, section.one),
   )
 }
 
@@ -67,9 +67,9 @@ pub fn can_bear_loads(section: Section) -> Bool {
 
 // The plane of pressure, apart from a positive factor.
 pub spec fn plane_under(section: Section, load: Vector) -> Vector {
-  by_a = values((section.xx, section.xy, section.x))
-  by_b = values((section.xy, section.yy, section.y))
-  by_c = values((section.x, section.y, section.one))
+  by_a = values(section.xx, section.xy, section.x)
+  by_b = values(section.xy, section.yy, section.y)
+  by_c = values(section.x, section.y, section.one)
   Vector { x: volume(load, by_b, by_c), y: volume(by_a, load, by_c), z: volume(by_a, by_b, load) }
 }
 
@@ -116,7 +116,7 @@ pub fn Pressure.under(section: Section, load: Point) -> Pressure {
   } by {
     scaling_keeps_sign(
       plane,
-      values((pressure.a, pressure.b, pressure.c)),
+      values(pressure.a, pressure.b, pressure.c),
       section.one.value(),
       point.vector(),
     )
@@ -144,7 +144,7 @@ type Column = (Integer, Integer, Integer)
 fn solve(section: Section, target: Column, factor: Integer, divisor: Integer) -> Pressure {
   proved require is_solid(section) and divisor.value() > 0
 
-  spec plane = plane_under(section, values(target))
+  spec plane = plane_under(section, values(target.0, target.1, target.2))
   claim result.a.value() == plane.x * factor.value()
   claim result.b.value() == plane.y * factor.value()
   claim result.c.value() == plane.z * factor.value()
@@ -172,7 +172,8 @@ fn columns(section: Section) -> (Column, Column, Column) {
 }
 
 fn determinant(u: Column, v: Column, w: Column) -> Integer {
-  claim result.value() == volume(values(u), values(v), values(w))
+  claim result.value()
+    == volume(values(u.0, u.1, u.2), values(v.0, v.1, v.2), values(w.0, w.1, w.2))
 
   u.0.mul(v.1.mul(w.2).sub(v.2.mul(w.1)))
     .add(u.1.mul(v.2.mul(w.0).sub(v.0.mul(w.2))))
@@ -230,9 +231,9 @@ pub proof fn center_presses_evenly(section: Section, center: Point) {
   claim plane.x == 0 and plane.y == 0 and plane.z > 0
 
   centered_solution(
-    values((section.xx, section.xy, section.x)),
-    values((section.xy, section.yy, section.y)),
-    values((section.x, section.y, section.one)),
+    values(section.xx, section.xy, section.x),
+    values(section.xy, section.yy, section.y),
+    values(section.x, section.y, section.one),
     center.vector(),
   )
 }

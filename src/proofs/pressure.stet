@@ -1,10 +1,6 @@
 // Why Cramer's rule balances the load.
 part of pressure
 
-spec fn values(column: Column) -> Vector {
-  Vector { x: column.0.value(), y: column.1.value(), z: column.2.value() }
-}
-
 proof fn cramer(u: Vector, v: Vector, w: Vector, t: Vector, k: Int, a: Int, b: Int, c: Int) {
   require a == volume(t, v, w) * k, b == volume(u, t, w) * k, c == volume(u, v, t) * k
 
@@ -14,10 +10,10 @@ proof fn cramer(u: Vector, v: Vector, w: Vector, t: Vector, k: Int, a: Int, b: I
 }
 
 proof fn solution_balances(pressure: Pressure, section: Section, load: Point) {
-  spec u = values((section.xx, section.xy, section.x))
-  spec v = values((section.xy, section.yy, section.y))
-  spec w = values((section.x, section.y, section.one))
-  spec t = values((load.x, load.y, load.scale))
+  spec u = values(section.xx, section.xy, section.x)
+  spec v = values(section.xy, section.yy, section.y)
+  spec w = values(section.x, section.y, section.one)
+  spec t = values(load.x, load.y, load.scale)
 
   require pressure.a.value() == volume(t, v, w) * w.z
   require pressure.b.value() == volume(u, t, w) * w.z
