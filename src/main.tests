@@ -2,9 +2,40 @@
 import server/scenarios { CommandResult, run_command }
 
 const rectangle = "outline 0,0 6,0 6,4 0,4\n"
+const pad = "outline 0,0 6000,0 6000,4000 0,4000\n"
 
-fn with_tool(scene: fn()) {
-  scenarios.run(main, autostart: false, files: [("pad", rectangle + "load dead 3,2\n")], scene)
+const pad_rounded = """
+  Full support
+    area (mm^2)       24000000
+    center (mm)       (3000, 2000)
+    Ixx (mm^4)        32000000000000
+    Iyy (mm^4)        72000000000000
+    Ixy (mm^4)        0
+    kern (mm)         (2000, 2000)
+                      (3000, 1333.333)
+                      (4000, 2000)
+                      (3000, 2666.667)
+  """
+
+const pad_exact = pad_rounded
+  .replace("(3000, 1333.333)", "(3000, 4000/3) ~ (3000, 1333.333)")
+  .replace("(3000, 2666.667)", "(3000, 8000/3) ~ (3000, 2666.667)")
+
+fn run_tool(arguments: Str, input: Str = "", files: [(Str, [u8])] = []) -> CommandResult {
+  var outcome = CommandResult {}
+  scenarios.run(main, autostart: false, files: files, () => {
+    outcome = run_command(arguments, input: input)
+  })
+
+  outcome
+}
+
+fn run_on_file(contents: Str) -> CommandResult {
+  run_tool("design.txt", files: [("design.txt", contents)])
+}
+
+fn refusal(message: Str) -> CommandResult {
+  CommandResult { exit_code: 2, stderr: "footing: {message}\n" }
 }
 
 test "the check is repeated for each washout" with scenarios {
@@ -45,18 +76,14 @@ test "the check is repeated for each washout" with scenarios {
     3 load checks, 2 failed
 
     """
-  with_tool(() => {
-    expect run_command("-", input: design) == CommandResult { exit_code: 1, stdout: expected }
-  })
+  expect run_tool("-", design) == CommandResult { exit_code: 1, stdout: expected }
 }
 
 test "it exits with 0 if no load fails" with scenarios {
-  with_tool(() => {
-    passing = run_command("pad")
-    expect passing.exit_code == 0 and passing.stdout.ends_with("\n1 load check, 0 failed\n")
-    unloaded = run_command("-", input: rectangle)
-    expect unloaded.exit_code == 0 and unloaded.stdout.ends_with("\n0 load checks, 0 failed\n")
-  })
+  passing = run_on_file(rectangle + "load dead 3,2\n")
+  expect passing.exit_code == 0 and passing.stdout.ends_with("\n1 load check, 0 failed\n")
+  unloaded = run_tool("-", rectangle)
+  expect unloaded.exit_code == 0 and unloaded.stdout.ends_with("\n0 load checks, 0 failed\n")
 }
 
 test "one failure anywhere is enough to exit with 1" with scenarios {
@@ -64,39 +91,31 @@ test "one failure anywhere is enough to exit with 1" with scenarios {
   harmful = "washout west 0,0 2,0 2,4 0,4\n"
   loads = each("load a 3,2\nload b 3.5,2\n", "load b 3.5,2\nload a 3,2\n")
   washouts = each(harmless + harmful, harmful + harmless)
-  with_tool(() => {
-    run = run_command("-", input: rectangle + loads + washouts)
-    expect run.exit_code == 1 and run.stdout.ends_with("\n6 load checks, 1 failed\n")
-    expect run.stdout.count("FAILS") == 1 and run.stdout.count("passes") == 5
-  })
+  run = run_tool("-", rectangle + loads + washouts)
+  expect run.exit_code == 1 and run.stdout.ends_with("\n6 load checks, 1 failed\n")
+  expect run.stdout.count("FAILS") == 1 and run.stdout.count("passes") == 5
 }
 
 test "the report is the same from another corner, and with Windows line endings" with scenarios {
-  with_tool(() => {
-    relisted = "outline 6,4 6,0 0,0 0,4\r\nload dead 3,2\r\n"
-    expect run_command("-", input: relisted) == run_command("pad")
-  })
+  relisted = "outline 6,4 6,0 0,0 0,4\r\nload dead 3,2\r\n"
+  expect run_tool("-", relisted) == run_on_file(rectangle + "load dead 3,2\n")
 }
 
 test "--rounded leaves out the fractions, and hides no failure" with scenarios {
-  with_tool(() => {
-    run = run_command("--rounded -", input: rectangle + "load edge 4.000001,2")
-    expect run.exit_code == 1 and not run.stdout.has('/')
-    expect run.stdout.contains("load edge at (4.000, 2) FAILS\n    least pressure  -0.000\n")
-  })
+  run = run_tool("--rounded -", rectangle + "load edge 4.000001,2")
+  expect run.exit_code == 1 and not run.stdout.has('/')
+  expect run.stdout.contains("load edge at (4.000, 2) FAILS\n    least pressure  -0.000\n")
 }
 
 test "bad input exits with 2, and prints no report" with scenarios {
-  with_tool(() => {
-    expect run_command("x")
-      == CommandResult { exit_code: 2, stderr: "footing: \"x\": no such file or folder\n" }
-    expect run_command("-", input: "outline 0,0 2,2 2,0 0,2") == CommandResult {
-      exit_code: 2,
-      stderr: "footing: line 1: the outline crosses itself at (1, 1)\n",
-    }
+  expect run_tool("x")
+    == CommandResult { exit_code: 2, stderr: "footing: \"x\": no such file or folder\n" }
+  expect run_tool("-", "outline 0,0 2,2 2,0 0,2") == CommandResult {
+    exit_code: 2,
+    stderr: "footing: line 1: the outline crosses itself at (1, 1)\n",
+  }
 
-    expect run_command("").exit_code == 2
-  })
+  expect run_tool("").exit_code == 2
 }
 
 // A thorough run also damages this input, which has every part of the format.
@@ -119,17 +138,9 @@ test "the README's example gives the verdicts that it shows" with scenarios {
     4 load checks, 1 failed
 
     """
-  with_tool(() => {
-    run = run_command("--rounded -", input: pier)
-    expect run.exit_code == 1 and run.stdout.ends_with(ending)
-  })
+  run = run_tool("--rounded -", pier)
+  expect run.exit_code == 1 and run.stdout.ends_with(ending)
 }
-
-fn refusal(message: Str) -> CommandResult {
-  CommandResult { exit_code: 2, stderr: "footing: {message}\n" }
-}
-
-const pad = "outline 0,0 6000,0 6000,4000 0,4000\n"
 
 test "a shape that's half commented out doesn't join the one above" with scenarios {
   (design, line) = each(
@@ -142,10 +153,8 @@ test "a shape that's half commented out doesn't join the one above" with scenari
     ),
     ("outline 0,0 6000,0\n  # the far side\n\n  6000,4000 0,4000\nload wind 3000,2000\n", 4),
   )
-  with_tool(() => {
-    expect run_command("--rounded -", input: design)
-      == refusal("line {line}: a statement can't go on after a comment line")
-  })
+  expect run_tool("--rounded -", design)
+    == refusal("line {line}: a statement can't go on after a comment line")
 }
 
 test "a shape may be annotated, and one that's all commented out is left out" with scenarios {
@@ -162,16 +171,7 @@ test "a shape may be annotated, and one that's all commented out is left out" wi
 
     """
   expected = """
-    Full support
-      area (mm^2)       24000000
-      center (mm)       (3000, 2000)
-      Ixx (mm^4)        32000000000000
-      Iyy (mm^4)        72000000000000
-      Ixy (mm^4)        0
-      kern (mm)         (2000, 2000)
-                        (3000, 1333.333)
-                        (4000, 2000)
-                        (3000, 2666.667)
+    {pad_rounded}
       load wind at (1800, 2000) FAILS
         least pressure  -0.200
         lifts most at   (6000, 0)
@@ -180,10 +180,7 @@ test "a shape may be annotated, and one that's all commented out is left out" wi
     1 load check, 1 failed
 
     """
-  with_tool(() => {
-    expect run_command("--rounded -", input: design)
-      == CommandResult { exit_code: 1, stdout: expected }
-  })
+  expect run_tool("--rounded -", design) == CommandResult { exit_code: 1, stdout: expected }
 }
 
 test "portions whose names differ only in capitals aren't checked apart" with scenarios {
@@ -197,11 +194,9 @@ test "portions whose names differ only in capitals aren't checked apart" with sc
     ),
     ("washout érosion {south}\nload wind 2900,2000\n\nwashout ÉROSION {north}\n", 2, 5),
   )
-  with_tool(() => {
-    expect run_command("--rounded -", input: pad + statements) == refusal(
-      "line {later}: this name differs from the one on line {earlier} only in capital and small letters"
-    )
-  })
+  expect run_tool("--rounded -", pad + statements) == refusal(
+    "line {later}: this name differs from the one on line {earlier} only in capital and small letters"
+  )
 }
 
 test "a washout that misses the footing doesn't pass for a check" with scenarios {
@@ -209,10 +204,8 @@ test "a washout that misses the footing doesn't pass for a check" with scenarios
   in_a_hole =
     "washout s 1100,1100 1900,1100 1900,1900\nhole 1000,1000 2000,1000 2000,2000 1000,2000\n"
   more = each("", in_a_hole)
-  with_tool(() => {
-    expect run_command("--rounded -", input: pad + statements + more)
-      == refusal("line 3: the washout s takes no ground from under the footing")
-  })
+  expect run_tool("--rounded -", pad + statements + more)
+    == refusal("line 3: the washout s takes no ground from under the footing")
 }
 
 test "a load's name may differ from any other only in capitals" with scenarios {
@@ -225,16 +218,7 @@ test "a load's name may differ from any other only in capitals" with scenarios {
 
     """
   expected = """
-    Full support
-      area (mm^2)       24000000
-      center (mm)       (3000, 2000)
-      Ixx (mm^4)        32000000000000
-      Iyy (mm^4)        72000000000000
-      Ixy (mm^4)        0
-      kern (mm)         (2000, 2000)
-                        (3000, 1333.333)
-                        (4000, 2000)
-                        (3000, 2666.667)
+    {pad_rounded}
       load W at (3000, 2000) passes
         least pressure  1
       load w at (3750, 2000) passes
@@ -264,10 +248,8 @@ test "a load's name may differ from any other only in capitals" with scenarios {
     6 load checks, 1 failed
 
     """
-  with_tool(() => {
-    expect run_command("--rounded -", input: pad + statements)
-      == CommandResult { exit_code: 1, stdout: expected }
-  })
+  expect run_tool("--rounded -", pad + statements)
+    == CommandResult { exit_code: 1, stdout: expected }
 }
 
 test "combinations add up their actions, and come after the loads" with scenarios {
@@ -283,16 +265,7 @@ test "combinations add up their actions, and come after the loads" with scenario
 
     """
   expected = """
-    Full support
-      area (mm^2)       24000000
-      center (mm)       (3000, 2000)
-      Ixx (mm^4)        32000000000000
-      Iyy (mm^4)        72000000000000
-      Ixy (mm^4)        0
-      kern (mm)         (2000, 2000)
-                        (3000, 1333.333)
-                        (4000, 2000)
-                        (3000, 2666.667)
+    {pad_rounded}
       load old at (3500, 2000) passes
         least pressure  0.500
       combination storm passes
@@ -309,10 +282,7 @@ test "combinations add up their actions, and come after the loads" with scenario
     3 load checks, 0 failed
 
     """
-  with_tool(() => {
-    expect run_command("--rounded -", input: design)
-      == CommandResult { exit_code: 0, stdout: expected }
-  })
+  expect run_tool("--rounded -", design) == CommandResult { exit_code: 0, stdout: expected }
 }
 
 test "a combination is checked even if its force is upward or zero" with scenarios {
@@ -328,16 +298,7 @@ test "a combination is checked even if its force is upward or zero" with scenari
 
     """
   expected = """
-    Full support
-      area (mm^2)       24000000
-      center (mm)       (3000, 2000)
-      Ixx (mm^4)        32000000000000
-      Iyy (mm^4)        72000000000000
-      Ixy (mm^4)        0
-      kern (mm)         (2000, 2000)
-                        (3000, 1333.333)
-                        (4000, 2000)
-                        (3000, 2666.667)
+    {pad_rounded}
       combination uplift FAILS
         force (kN)      -240
         least (kPa)     -18.750
@@ -355,10 +316,7 @@ test "a combination is checked even if its force is upward or zero" with scenari
     3 load checks, 2 failed
 
     """
-  with_tool(() => {
-    expect run_command("--rounded -", input: design)
-      == CommandResult { exit_code: 1, stdout: expected }
-  })
+  expect run_tool("--rounded -", design) == CommandResult { exit_code: 1, stdout: expected }
 }
 
 test "an unknown action is refused, and so is one that no combination names" with scenarios {
@@ -372,18 +330,14 @@ test "an unknown action is refused, and so is one that no combination names" wit
       "line 4: no combination names the action Dead",
     ),
   )
-  with_tool(() => {
-    expect run_command("--rounded -", input: pad + "force dead 3000 3000,2000\n" + statements)
-      == refusal(message)
-  })
+  expect run_tool("--rounded -", pad + "force dead 3000 3000,2000\n" + statements)
+    == refusal(message)
 }
 
 test "a mistyped term is blamed, and not the actions that it leaves unused" with scenarios {
   statements = "force dead 3600 3000,2000\nmoment wind 3000,0\ncombination storm 1*dead+1.5*wind\n"
-  with_tool(() => {
-    expect run_command("--rounded -", input: pad + statements)
-      == refusal("line 4: there's no force, moment or weight named dead+1.5*wind")
-  })
+  expect run_tool("--rounded -", pad + statements)
+    == refusal("line 4: there's no force, moment or weight named dead+1.5*wind")
 }
 
 test "a combination's own limit replaces the general one, and may be reached" with scenarios {
@@ -400,16 +354,7 @@ test "a combination's own limit replaces the general one, and may be reached" wi
 
     """
   expected = """
-    Full support
-      area (mm^2)       24000000
-      center (mm)       (3000, 2000)
-      Ixx (mm^4)        32000000000000
-      Iyy (mm^4)        72000000000000
-      Ixy (mm^4)        0
-      kern (mm)         (2000, 2000)
-                        (3000, 1333.333)
-                        (4000, 2000)
-                        (3000, 2666.667)
+    {pad_rounded}
       combination storm OVERLOADS
         force (kN)      3600
         resultant (mm)  (3500, 2000)
@@ -434,10 +379,7 @@ test "a combination's own limit replaces the general one, and may be reached" wi
     3 load checks, 0 failed, 1 overloaded
 
     """
-  with_tool(() => {
-    expect run_command("--rounded -", input: design)
-      == CommandResult { exit_code: 1, stdout: expected }
-  })
+  expect run_tool("--rounded -", design) == CommandResult { exit_code: 1, stdout: expected }
 }
 
 test "a washout takes away no weight, and overlapping holes take it away once" with scenarios {
@@ -505,10 +447,7 @@ test "a washout takes away no weight, and overlapping holes take it away once" w
     4 load checks, 0 failed, 1 overloaded
 
     """
-  with_tool(() => {
-    expect run_command("--rounded -", input: design)
-      == CommandResult { exit_code: 1, stdout: expected }
-  })
+  expect run_tool("--rounded -", design) == CommandResult { exit_code: 1, stdout: expected }
 }
 
 test "pressures are exact, and a combination fails where no ground is left" with scenarios {
@@ -558,11 +497,9 @@ test "pressures are exact, and a combination fails where no ground is left" with
     4 load checks, 2 failed, 1 overloaded
 
     """
-  with_tool(() => {
-    expect run_command("-", input: design) == CommandResult { exit_code: 1, stdout: expected }
-    expect run_command("-", input: design.replace("bearing light 150\n", ""))
-      == refusal("line 5: the combination light needs a limit, since the file has a bearing")
-  })
+  expect run_tool("-", design) == CommandResult { exit_code: 1, stdout: expected }
+  expect run_tool("-", design.replace("bearing light 150\n", ""))
+    == refusal("line 5: the combination light needs a limit, since the file has a bearing")
 }
 
 test "a mistyped bearing is blamed, and not the combination that it was meant for" with scenarios {
@@ -575,10 +512,8 @@ test "a mistyped bearing is blamed, and not the combination that it was meant fo
     bearing stom 300
 
     """
-  with_tool(() => {
-    expect run_command("--rounded -", input: pad + statements)
-      == refusal("line 7: there's no combination named stom")
-  })
+  expect run_tool("--rounded -", pad + statements)
+    == refusal("line 7: there's no combination named stom")
 }
 
 test "a combination whose limit was forgotten doesn't pass at any pressure" with scenarios {
@@ -589,27 +524,18 @@ test "a combination whose limit was forgotten doesn't pass at any pressure" with
     bearing a 200
 
     """
-  with_tool(() => {
-    expect run_command("--rounded -", input: pad + statements)
-      == refusal("line 4: the combination b needs a limit, since the file has a bearing")
-  })
+  expect run_tool("--rounded -", pad + statements)
+    == refusal("line 4: the combination b needs a limit, since the file has a bearing")
 }
 
 test "a limit is refused in a file without combinations" with scenarios {
-  with_tool(() => {
-    expect run_command("--rounded -", input: pad + "load wind 3500,2000\nbearing 200\n")
-      == refusal("line 3: a limit is only for combinations, and there are none")
-  })
+  expect run_tool("--rounded -", pad + "load wind 3500,2000\nbearing 200\n")
+    == refusal("line 3: a limit is only for combinations, and there are none")
 }
 
 test "a limit adds the third count even if nothing overloads, and isn't for loads" with scenarios {
-  with_tool(() => {
-    run = run_command(
-      "-",
-      input: pad + "load a 3500,2000\nweight w 1\ncombination c 0*w\nbearing 0.001",
-    )
-    expect run.exit_code == 0 and run.stdout.ends_with("\n2 load checks, 0 failed, 0 overloaded\n")
-  })
+  run = run_tool("-", pad + "load a 3500,2000\nweight w 1\ncombination c 0*w\nbearing 0.001")
+  expect run.exit_code == 0 and run.stdout.ends_with("\n2 load checks, 0 failed, 0 overloaded\n")
 }
 
 test "the README's worked pier gives the pressures that it shows" with scenarios {
@@ -654,11 +580,9 @@ test "the README's worked pier gives the pressures that it shows" with scenarios
                         (0, 4000)
 
     """
-  with_tool(() => {
-    run = run_command("--rounded -", input: pier)
-    expect run.exit_code == 1 and run.stdout.contains(on_full_support)
-    expect run.stdout.ends_with("\n6 load checks, 0 failed, 3 overloaded\n")
-  })
+  run = run_tool("--rounded -", pier)
+  expect run.exit_code == 1 and run.stdout.contains(on_full_support)
+  expect run.stdout.ends_with("\n6 load checks, 0 failed, 3 overloaded\n")
 }
 
 test "a combination that has lost its name can't pass without its wind" with scenarios {
@@ -669,10 +593,8 @@ test "a combination that has lost its name can't pass without its wind" with sce
     combination 1.5*wind 1*dead
 
     """
-  with_tool(() => {
-    expect run_command("-", input: pad + statements)
-      == refusal(`line 5: expected a combination's name, with no * in it, but found "1.5*wind"`)
-  })
+  expect run_tool("-", pad + statements)
+    == refusal(`line 5: expected a combination's name, with no * in it, but found "1.5*wind"`)
 }
 
 test "a combination can't pass with its first term taken into its name" with scenarios {
@@ -683,10 +605,8 @@ test "a combination can't pass with its first term taken into its name" with sce
 
     """
   name = each("storm\u{a0}1.5*wind", "storm:1.5*wind", "1.5*Wind")
-  with_tool(() => {
-    expect run_command("--rounded -", input: "{pad}{statements}combination {name} 1*dead\n")
-      == refusal("line 5: expected a combination's name, with no * in it, but found \"{name}\"")
-  })
+  expect run_tool("--rounded -", "{pad}{statements}combination {name} 1*dead\n")
+    == refusal("line 5: expected a combination's name, with no * in it, but found \"{name}\"")
 }
 
 test "an undercut washes away the strip under a side" with scenarios {
@@ -698,16 +618,7 @@ test "an undercut washes away the strip under a side" with scenarios {
 
     """
   expected = """
-    Full support
-      area (mm^2)       24000000
-      center (mm)       (3000, 2000)
-      Ixx (mm^4)        32000000000000
-      Iyy (mm^4)        72000000000000
-      Ixy (mm^4)        0
-      kern (mm)         (2000, 2000)
-                        (3000, 1333.333)
-                        (4000, 2000)
-                        (3000, 2666.667)
+    {pad_rounded}
       load dead at (3000, 2000) passes
         least pressure  1
       load wind at (3800, 2000) passes
@@ -733,10 +644,7 @@ test "an undercut washes away the strip under a side" with scenarios {
     4 load checks, 1 failed
 
     """
-  with_tool(() => {
-    expect run_command("--rounded -", input: design)
-      == CommandResult { exit_code: 1, stdout: expected }
-  })
+  expect run_tool("--rounded -", design) == CommandResult { exit_code: 1, stdout: expected }
 }
 
 test "an undercut may come first, and span a point that's listed along its side" with scenarios {
@@ -747,16 +655,7 @@ test "an undercut may come first, and span a point that's listed along its side"
 
     """
   expected = """
-    Full support
-      area (mm^2)       24000000
-      center (mm)       (3000, 2000)
-      Ixx (mm^4)        32000000000000
-      Iyy (mm^4)        72000000000000
-      Ixy (mm^4)        0
-      kern (mm)         (2000, 2000)
-                        (3000, 4000/3) ~ (3000, 1333.333)
-                        (4000, 2000)
-                        (3000, 8000/3) ~ (3000, 2666.667)
+    {pad_exact}
       load dead at (3000, 2000) passes
         least pressure  1
 
@@ -776,9 +675,7 @@ test "an undercut may come first, and span a point that's listed along its side"
     2 load checks, 0 failed
 
     """
-  with_tool(() => {
-    expect run_command("-", input: design) == CommandResult { exit_code: 0, stdout: expected }
-  })
+  expect run_tool("-", design) == CommandResult { exit_code: 0, stdout: expected }
 }
 
 test "undercuts and washouts of one name wash away together" with scenarios {
@@ -835,12 +732,9 @@ test "undercuts and washouts of one name wash away together" with scenarios {
     2 load checks, 0 failed, 1 overloaded
 
     """
-  with_tool(() => {
-    expect run_command("--rounded -", input: design)
-      == CommandResult { exit_code: 1, stdout: expected }
-    expect run_command("--rounded -", input: design.replace("1.2D+1.6L", "1.2*D+1.6*L"))
-      == refusal(`line 6: expected a combination's name, with no * in it, but found "1.2*D+1.6*L"`)
-  })
+  expect run_tool("--rounded -", design) == CommandResult { exit_code: 1, stdout: expected }
+  expect run_tool("--rounded -", design.replace("1.2D+1.6L", "1.2*D+1.6*L"))
+    == refusal(`line 6: expected a combination's name, with no * in it, but found "1.2*D+1.6*L"`)
 }
 
 test "an undercut's depth is square to a slanting side" with scenarios {
@@ -882,10 +776,7 @@ test "an undercut's depth is square to a slanting side" with scenarios {
     2 load checks, 0 failed
 
     """
-  with_tool(() => {
-    expect run_command("--rounded -", input: design)
-      == CommandResult { exit_code: 0, stdout: expected }
-  })
+  expect run_tool("--rounded -", design) == CommandResult { exit_code: 0, stdout: expected }
 }
 
 test "an undercut may start at an inner corner, or reach right through" with scenarios {
@@ -932,10 +823,7 @@ test "an undercut may start at an inner corner, or reach right through" with sce
     3 load checks, 1 failed
 
     """
-  with_tool(() => {
-    expect run_command("--rounded -", input: design)
-      == CommandResult { exit_code: 1, stdout: expected }
-  })
+  expect run_tool("--rounded -", design) == CommandResult { exit_code: 1, stdout: expected }
 }
 
 test "an undercut that can't be carried out is refused, with its line" with scenarios {
@@ -949,9 +837,7 @@ test "an undercut that can't be carried out is refused, with its line" with scen
       `line 2: expected a depth above 0, but found "0"`,
     ),
   )
-  with_tool(() => {
-    expect run_command("-", input: pad + statements) == refusal(message)
-  })
+  expect run_tool("-", pad + statements) == refusal(message)
 }
 
 test "one piece of a washout may miss, and an accent keeps two names apart" with scenarios {
@@ -969,16 +855,7 @@ test "one piece of a washout may miss, and an accent keeps two names apart" with
 
     """
   expected = """
-    Full support
-      area (mm^2)       24000000
-      center (mm)       (3000, 2000)
-      Ixx (mm^4)        32000000000000
-      Iyy (mm^4)        72000000000000
-      Ixy (mm^4)        0
-      kern (mm)         (2000, 2000)
-                        (3000, 1333.333)
-                        (4000, 2000)
-                        (3000, 2666.667)
+    {pad_rounded}
       combination D+L passes
         force (kN)      3600
         resultant (mm)  (3000, 2000)
@@ -1043,10 +920,7 @@ test "one piece of a washout may miss, and an accent keeps two names apart" with
     6 load checks, 0 failed, 1 overloaded
 
     """
-  with_tool(() => {
-    expect run_command("--rounded -", input: design)
-      == CommandResult { exit_code: 1, stdout: expected }
-  })
+  expect run_tool("--rounded -", design) == CommandResult { exit_code: 1, stdout: expected }
 }
 
 test "a file may begin with a byte order mark, and have no loads" with scenarios {
@@ -1064,10 +938,8 @@ test "a file may begin with a byte order mark, and have no loads" with scenarios
     0 load checks, 0 failed
 
     """
-  with_tool(() => {
-    scenarios.write_file("wedge.txt", "\u{feff}outline 0,0 0,3000 6000,0\r\n")
-    expect run_command("wedge.txt") == CommandResult { exit_code: 0, stdout: expected }
-  })
+  expect run_on_file("\u{feff}outline 0,0 0,3000 6000,0\r\n")
+    == CommandResult { exit_code: 0, stdout: expected }
 }
 
 test "a channel that cuts the support in two can widen the kern" with scenarios {
@@ -1080,16 +952,7 @@ test "a channel that cuts the support in two can widen the kern" with scenarios 
 
     """
   expected = """
-    Full support
-      area (mm^2)       24000000
-      center (mm)       (3000, 2000)
-      Ixx (mm^4)        32000000000000
-      Iyy (mm^4)        72000000000000
-      Ixy (mm^4)        0
-      kern (mm)         (2000, 2000)
-                        (3000, 1333.333)
-                        (4000, 2000)
-                        (3000, 2666.667)
+    {pad_rounded}
       load edge at (4000, 2000) passes
         least pressure  0
       load past at (4000.001, 2000) FAILS
@@ -1123,10 +986,7 @@ test "a channel that cuts the support in two can widen the kern" with scenarios 
     6 load checks, 3 failed
 
     """
-  with_tool(() => {
-    expect run_command("--rounded -", input: design)
-      == CommandResult { exit_code: 1, stdout: expected }
-  })
+  expect run_tool("--rounded -", design) == CommandResult { exit_code: 1, stdout: expected }
 }
 
 test "a limit that's a fraction is compared exactly" with scenarios {
@@ -1141,16 +1001,7 @@ test "a limit that's a fraction is compared exactly" with scenarios {
 
     """
   expected = """
-    Full support
-      area (mm^2)       24000000
-      center (mm)       (3000, 2000)
-      Ixx (mm^4)        32000000000000
-      Iyy (mm^4)        72000000000000
-      Ixy (mm^4)        0
-      kern (mm)         (2000, 2000)
-                        (3000, 4000/3) ~ (3000, 1333.333)
-                        (4000, 2000)
-                        (3000, 8000/3) ~ (3000, 2666.667)
+    {pad_exact}
       combination calm passes
         force (kN)      1000
         resultant (mm)  (3000, 2000)
@@ -1174,9 +1025,7 @@ test "a limit that's a fraction is compared exactly" with scenarios {
     4 load checks, 2 failed, 1 overloaded
 
     """
-  with_tool(() => {
-    expect run_command("-", input: design) == CommandResult { exit_code: 1, stdout: expected }
-  })
+  expect run_tool("-", design) == CommandResult { exit_code: 1, stdout: expected }
 }
 
 test "of several mistakes, just the first is printed" with scenarios {
@@ -1205,5 +1054,5 @@ test "of several mistakes, just the first is printed" with scenarios {
       "the holes leave nothing of the footing",
     ),
   )
-  with_tool(() => { expect run_command("-", input: design) == refusal(message) })
+  expect run_tool("-", design) == refusal(message)
 }
