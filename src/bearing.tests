@@ -1,10 +1,10 @@
 import ./action { Action }
-import ./helpers { Peg, Site, cut, force, moments, number, points }
+import ./helpers { Peg, Site, force, ground, moments, number, points }
 
 const pad = "0,0 6000,0 6000,4000 0,4000"
 
 fn bearing(action: Action, limit: Str?, holes: [Str] = []) -> Bearing {
-  contact = Contact.of(cut(pad, holes)) else panic("no ground is left")
+  contact = ground(pad, holes)
   var allowed: Limit? = none
   if limit is some(text) { allowed = number(text) }
   Bearing.of(contact, action.on(contact.section), allowed)

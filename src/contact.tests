@@ -1,10 +1,9 @@
-import ./helpers { Peg, Site, cut, point, points }
+import ./helpers { Peg, Site, ground, point, points }
 
 const rectangle = "0,0 6,0 6,4 0,4"
 
 fn verdict(outline: Str, cuts: [Str], load: Str) -> Verdict {
-  contact = Contact.of(cut(outline, cuts)) else panic("no ground is left")
-  contact.check(point(load))
+  ground(outline, cuts).check(point(load))
 }
 
 test "zero pressure passes, and the least step further fails" {

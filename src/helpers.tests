@@ -1,5 +1,6 @@
 // Short ways to write shapes and forces in tests.
 import ./action { Action }
+import ./contact { Contact }
 import ./fraction { Fraction }
 import ./geometry { Point }
 import ./polygon { Polygon }
@@ -14,6 +15,10 @@ pub fn moments(a: Str, b: Str) -> Action { Action.of_moments(number(a), number(b
 
 pub fn cut(outline: Str, cuts: [Str]) -> Region {
   Region.difference([shape(outline)], cuts.map(corners => shape(corners)))
+}
+
+pub fn ground(outline: Str, cuts: [Str]) -> Contact {
+  Contact.of(cut(outline, cuts)) else panic("no ground is left")
 }
 
 // Generated shapes lie on a small grid, so that their corners and edges often coincide.

@@ -152,8 +152,8 @@ test "portions whose names look the same aren't checked apart" {
   expect complaint(square + portions).starts_with("line 3: ")
 }
 
-fn two_named(first: Str, second: Str) -> Text {
-  (keyword, corners) = each(("load", "1,1"), ("washout", "0,0 1,0 0,1"))
+fn two_named(keyword: Str, first: Str, second: Str) -> Text {
+  corners = if keyword == "load" { "1,1" } else { "0,0 1,0 0,1" }
   "{square}{keyword} {first} {corners}\n{keyword} {second} {corners}"
 }
 
@@ -164,14 +164,15 @@ test "no two names in a design look the same" {
     twin => copy twin
   ) + unseen.flat_map(mark => [mark + name, "flot-e{mark}\u{323}\u{302}", name + mark])
   twin = twins[each(0..twins.size)]
-  expect complaint(two_named(name, twin)).starts_with("line 3: ")
-  expect complaint(two_named(twin, name)).starts_with("line 3: ")
+  keyword = each("load", "washout")
+  expect complaint(two_named(keyword, name, twin)).starts_with("line 3: ")
+  expect complaint(two_named(keyword, twin, name)).starts_with("line 3: ")
 }
 
 test "names that look different are kept apart, as they were written" {
   (first, second) =
     each(("P", "q"), ("re", "re\u{301}"), ("\u{6771}", "\u{897f}"), ("a\u{200c}b", "a"))
-  design = design_of(two_named(first, second))
+  design = design_of(two_named(each("load", "washout"), first, second))
   expect design.loads.keys() + design.washouts.keys() == [first, second]
 }
 
@@ -260,10 +261,6 @@ expect complaint("# outline\n0,0 6,0 0,6") == goes_on_at(2)
 // An unseen character is read as a word, which here would be the washout's name.
 expect complaint(square + "washout\n\u{a0} # washout b\n0,0 1,0 0,1") == goes_on_at(4)
 
-fn two_washouts(first: Str, second: Str) -> Text {
-  "{square}washout {first} 0,0 1,0 0,1\nwashout {second} 0,0 1,0 0,1"
-}
-
 const recased = "line 3: this name differs from the one on line 2 only in capital and small letters"
 
 test "no two washouts differ only in the case of a letter, in any alphabet" {
@@ -274,7 +271,7 @@ test "no two washouts differ only in the case of a letter, in any alphabet" {
     for twin in [unicode.upper(name), unicode.lower(name), "{unicode.title_char(char)}"] {
       if twin == name { continue }
 
-      outcome = complaint(two_washouts(name, twin))
+      outcome = complaint(two_named("washout", name, twin))
       expect (name, twin, outcome.starts_with("line 3: ")) == (name, twin, true)
     }
   }
@@ -289,8 +286,8 @@ test "no two washouts differ only in capitals, however else one is disguised" {
     ("taşkın-iki", "TAŞKIN-İKİ"),
     ("kır", "kir"),
   )
-  expect complaint(two_washouts(name, twin)) == recased
-  expect complaint(two_washouts(twin, name)) == recased
+  expect complaint(two_named("washout", name, twin)) == recased
+  expect complaint(two_named("washout", twin, name)) == recased
 }
 
 // The ways to write each of a few letters. An İ in small letters is an i and a dot above.
@@ -314,14 +311,14 @@ test "no two washouts have the same letters, however each of those is written" (
 ) {
   name = "k" + letters.map(((letter, _)) => letter.text()).join("")
   twin = "K" + letters.map(((letter, way)) => Spelled { ..letter, way }.text()).join("")
-  expect complaint(two_washouts(name, twin)) == recased
+  expect complaint(two_named("washout", name, twin)) == recased
 }
 
 test "two washouts of one letter each are refused just if it's the same letter" {
   (one, other) = (each(0..spellings.size), each(0..spellings.size))
   for first in spellings[one] {
     for second in spellings[other] {
-      outcome = complaint(two_washouts("k{first}", "K{second}"))
+      outcome = complaint(two_named("washout", "k{first}", "K{second}"))
       expect (first, second, outcome)
         == (first, second, if one == other { recased } else { "accepted" })
     }
@@ -332,7 +329,7 @@ test "washouts whose letters differ are kept apart, as they were written" {
   // The first pairs set a Latin letter against a Cyrillic and a Greek one.
   (first, second) =
     each(("A", "\u{410}"), ("O", "\u{3bf}"), ("cote", "CÔTE"), ("a-1", "a\u{2013}1"))
-  expect design_of(two_washouts(first, second)).washouts.keys() == [first, second]
+  expect design_of(two_named("washout", first, second)).washouts.keys() == [first, second]
 }
 
 data Named { is_load: Bool, is_flood: Bool, has_capital: Bool }
@@ -577,11 +574,11 @@ fn starred(line: Int, name: Str) -> Text {
   "line {line}: expected a combination's name, with no * in it, but found \"{name}\""
 }
 
-test "a name that's a term for an action is refused, and the action isn't blamed as unused" {
+test "a name with a * is refused, and the action after the * isn't blamed as unused" {
   action = each("wind", "2*ice", "D+1.6*L", "7")
   name = "{each("1", "1.5", "-.5", "+2/3", "0")}*{action}"
-  (lost, weight) = ("combination {name} 1*dead\n", "weight {action} 1\n")
-  (statements, line) = each((lost + weight, 2), (weight + lost, 3))
+  (combination, weight) = ("combination {name} 1*dead\n", "weight {action} 1\n")
+  (statements, line) = each((combination + weight, 2), (weight + combination, 3))
   other_use = each("", "combination c 1*{action}")
   expect complaint_of("{statements}weight dead 1\n{other_use}") == starred(line, name)
 }
@@ -615,7 +612,7 @@ test "a combination with no name is refused, however its first term is mistyped"
     .starts_with("line 5: ")
 }
 
-test "no other name of a combination may have a star, though a load's or a washout's may" {
+test "a combination's name can't have a * anywhere, though a load's or a washout's may" {
   name =
     each("1.2*D+1.6*L", "1*d", "1*D2", "1*2*D", "x*D", "1/0*D", "*D", "1*", "D*1", "1*P", "1*c")
   others = "weight D 1\nweight L 1\nload P 1,1\ncombination c 1*D"
@@ -623,7 +620,7 @@ test "no other name of a combination may have a star, though a load's or a washo
   expect complaint_of("load {name} 1,1\nwashout {name} 0,0 1,0 0,1") == "accepted"
 }
 
-test "a lost name is blamed on the line that it's written on, before any later mistake" {
+test "a name with a * is blamed on the line that it's written on, before any later mistake" {
   later = (bad_statements + ["combination 1*a 2*b"])[each(0..=bad_statements.size)]
   expect complaint_of("weight a 1\nweight b 1\ncombination\n1*a\n1*b\n{later}") == starred(5, "1*a")
 }

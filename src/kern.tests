@@ -1,8 +1,6 @@
-import ./helpers { Site, cut, point, points }
+import ./helpers { Site, ground, point, points }
 
-fn kern_of(outline: Str, cuts: [Str]) -> List<Point> {
-  corners(Contact.of(cut(outline, cuts)) else panic("no ground is left"))
-}
+fn kern_of(outline: Str, cuts: [Str]) -> List<Point> { corners(ground(outline, cuts)) }
 
 test "a rectangle's kern spans its middle thirds" {
   expect kern_of("0,0 6,0 6,4 0,4", []) == points("2,2 3,4/3 4,2 3,8/3")

@@ -585,7 +585,7 @@ test "the README's worked pier gives the pressures that it shows" with scenarios
   expect run.stdout.ends_with("\n6 load checks, 0 failed, 3 overloaded\n")
 }
 
-test "a combination that has lost its name can't pass without its wind" with scenarios {
+test "a combination whose name has a * can't pass without its wind" with scenarios {
   statements = """
     force dead 3000 3000,2000
     moment wind 2500,0
