@@ -1,34 +1,13 @@
 import unicode
-import ./helpers { Step, point, shape }
+import ./helpers { Step, shape }
 
-const square = "outline 0,0 6,0 6,6 0,6\n"
+pub const square = "outline 0,0 6,0 6,6 0,6\n"
 
-fn design_of(text: [u8]) -> Design { parse(text.split('\n').map(line => copy line)) }
+pub fn design_of(text: [u8]) -> Design { parse(text.split('\n').map(line => copy line)) }
 
-fn complaint(text: [u8]) -> Text {
+pub fn complaint(text: [u8]) -> Text {
   _ = design_of(text) catch mistake { return mistake.message() }
   "accepted"
-}
-
-test "statements come in any order, and may have comments and run over several lines" {
-  design = design_of("""
-    # A pier
-    load wind 4.5,3  # from the west
-    washout flood 0,0 1,0 0,1
-    outline 0,0 6,0
-
-      6,6\t0,6 0,0  # The far side
-      # The drain
-    hole 2,2 3,2 2,3
-    load dead 3,3
-    washout flood
-    6,6 5,6 6,5
-    """)
-  expect design.footing == Footing(shape("0,0 6,0 6,6 0,6"), [shape("2,2 3,2 2,3")])
-  expect design.loads.keys() == ["wind", "dead"]
-  expect design.loads.values() == [point("9/2,3"), point("3,3")]
-  expect design.washouts.keys() == ["flood"]
-  expect design.washouts["flood"].portions == [shape("0,0 1,0 0,1"), shape("6,6 5,6 6,5")]
 }
 
 const all_keywords =
@@ -62,9 +41,6 @@ expect complaint(square + "load") == "line 2: a load needs a name first, with no
 expect complaint(square + "washout 0,0 1,0 1,1 0,1")
   == "line 2: a washout needs a name first, with no comma in it"
 
-expect complaint([0xff]) == "line 1: this isn't UTF-8 text"
-expect complaint(square + "load a{Char(0x1b)}[2J 1,1") == "line 2: this has a control character"
-
 const bad_statements: List<Text> = [
   "laod a 1,1",
   "load b",
@@ -78,7 +54,7 @@ const bad_statements: List<Text> = [
 // These don't begin with a letter, so they're read as a part of the statement above.
 const stray_lines: List<Text> = ["// The wind", "\u{a0}load d 1,1", "\u{feff}load d 1,1", "1,x"]
 
-const bad_lines = bad_statements + stray_lines
+pub const bad_lines = bad_statements + stray_lines
 
 test "a bad line is blamed, whatever good statement it follows" {
   good = each("", "hole 1,1 2,1 1,2", "load a 1,1", "washout a 0,0 1,0 0,1", "undercut a 0,0 1,0 1")
@@ -91,41 +67,6 @@ test "of two mistakes, the earlier is reported" {
   earlier = square + mistakes[each(0..mistakes.size)]
   later = bad_statements[each(0..bad_statements.size)]
   expect complaint("{earlier}\n{later}") == complaint(earlier)
-}
-
-test "an unreadable line in the middle of a shape isn't taken for the shape's end" {
-  expect complaint("outline 0,0 6,0\n  0,6{Char(1)}") == "line 2: this has a control character"
-}
-
-test "a comment can't hide a load behind a carriage return" {
-  expect complaint("outline 0,0 6,0 0,6 # the pad\rload a 9,9\r")
-    == "line 1: this comment has a line break that isn't a line feed"
-  expect complaint("outline 0,0 6,0 0,6 # the pad\r") == "accepted"
-}
-
-test "a comment can't hide a load behind a word processor's line break" {
-  line_break = each("\u{b}", "\u{2028}")
-  remark = each("", " From the west")
-  expect complaint(square + "#{remark}{line_break}load wind 9,9").starts_with("line 2: ")
-}
-
-test "a comment may hold any character but one that leaves the line" {
-  // Unicode has no whitespace beyond these.
-  for code in 0..=0x3000 {
-    char = Char.of(u32(code)) else panic("these are all characters")
-    if char == '\n' { continue }
-
-    stays_on_line =
-      not char.is_space() or char == '\t' or unicode.category(char) is :space_separator
-    outcome = complaint("outline 0,0 6,0 0,6 # From the west{char}load wind 9,9")
-    expect (code, outcome == "accepted") == (code, stays_on_line)
-  }
-}
-
-test "a comment may be in another encoding, and still can't hide a load" {
-  latin_1 = concat([square, "# caf", [0xe9, 0x85]])
-  expect complaint(latin_1) == "accepted"
-  expect complaint(concat([latin_1, "\u{2028}load wind 9,9"])).starts_with("line 2: ")
 }
 
 test "washouts whose names differ after a # aren't taken for one" {
@@ -179,87 +120,10 @@ test "names that look different are kept apart, as they were written" {
 expect design_of(square + "load P 1,1\nload p 1,1").loads.keys() == ["P", "p"]
 expect design_of(square + "load kır 1,1\nload kir 1,1").loads.keys() == ["kır", "kir"]
 
-test "a stray line isn't blamed on the load above it" {
-  expect complaint(square + "load a 1,1\n\n// The wind").starts_with("line 4: ")
-}
-
 test "holes that leave nothing are reported before a later one that sticks out" {
   expect complaint(square + "hole 0,0 6,0 6,6 0,6\nhole 5,5 7,5 5,6")
     == "the holes leave nothing of the footing"
 }
-
-// Any of these shapes is still a valid one with the last corners of a later one added to it.
-const joinable: List<Text> = [
-  "outline 0,0 60,0 60,60 0,60",
-  "hole 10,10 50,10 50,50 10,50",
-  "washout a 9,9 51,9 9,51",
-  "washout b 20,40 8,30 7,20",
-  "hole 15,25 4,18 3,15",
-  "load c 2,12",
-  "undercut a 0,0 60,0 5",
-]
-
-test "commenting out a statement's first line changes no other statement" {
-  var others = joinable
-  words = others.remove(each(0..joinable.size)).words().list()
-  at = each(0..=others.size)
-  kept = each(1..=words.size)
-  (first_line, rest) = (words[..kept].join(" "), words[kept..].join(" "))
-  (mark, gap) = each(("#", "\n"), (" \t# ", "\n\n  "), ("## ", " # a remark\r\n \r\n\t"))
-
-  var statements = copy others
-  statements.insert(at, "{mark}{first_line}{gap}{rest}")
-  design = design_of(statements.join("\n")) catch _ {
-    expect not rest.is_empty() or words[0] == "outline"
-    return
-  }
-
-  expect design == design_of(others.join("\n"))
-}
-
-fn goes_on_at(line: Int) -> Text { "line {line}: a statement can't go on after a comment line" }
-
-test "a comment line may come before a statement, and before no other word" {
-  // Cut short, these shapes are flat, cross themselves, stick out or leave nothing.
-  text = """
-    outline 0,0 3,0 6,0 6,6 4,6 4,2 2,2 2,6 0,6
-    hole 1,3 1,1 5,1 5,3 4.5,1.5 1.5,1.5
-    hole 4,2 2,2 2,6 0,6 0,0 6,0 6,6 4,6 5,3
-    washout 1 4,5 5,5 4,6 4,5
-    undercut 1 1,0 5,0 1
-    load 2 3,1
-    force 3 10 1,1
-    moment 3 1,1
-    weight 4 25
-    combination 5 1*3 2*4
-    combination 0 1*3
-    bearing 0 200
-    bearing 100
-    """
-  var lines = text.words().map(word => copy word)
-  at = each(0..lines.size)
-  is_keyword = lines[at][0].is_letter()
-  remark = each("#", "\t # 1,1", "#load d 1,1\n", "# One\n \n# Two")
-  lines.insert(at, remark)
-  if is_keyword {
-    expect design_of(lines.join("\n")) == design_of(text)
-  } else {
-    expect complaint(lines.join("\n")) == goes_on_at(at + 2 + remark.count("\n"))
-  }
-}
-
-test "a mistake above the comment line is still the first, and one below it isn't" {
-  above = each("hole 1,x", "laod a", "load 1,1", "outline 0,0", "hole 5,5 7,5 5,6\nload a")
-  expect complaint("{square}{above}\n# A remark\n1,1").starts_with("line 2: ")
-
-  below = bad_lines[each(0..bad_lines.size)]
-  expect complaint("{square}# A remark\n1,1\n{below}") == goes_on_at(3)
-}
-
-expect complaint("# outline\n0,0 6,0 0,6") == goes_on_at(2)
-
-// An unseen character is read as a word, which here would be the washout's name.
-expect complaint(square + "washout\n\u{a0} # washout b\n0,0 1,0 0,1") == goes_on_at(4)
 
 const recased = "line 3: this name differs from the one on line 2 only in capital and small letters"
 
@@ -365,7 +229,7 @@ test "the first washout that recases another is blamed, whatever comes between" 
 }
 
 // The statements begin on line 2.
-fn complaint_of(statements: Str) -> Text { complaint(square + statements) }
+pub fn complaint_of(statements: Str) -> Text { complaint(square + statements) }
 
 fn force_of(statements: Str) -> Text {
   design = design_of(square + statements)
@@ -740,28 +604,6 @@ test "a washout that takes no ground is reported only if there's no other mistak
   far = "washout far 7,7 8,7 7,8\n"
   expect complaint_of(far + other) == complaint_of("\n{other}")
   expect complaint(far) == "there's no outline"
-}
-
-test "a statement that's cut short by a comment line is blamed just for a wrong word" {
-  above = "load a 1,1\nweight w 1\ncombination c 1*w\nbearing 1\nbearing c 1\n"
-  (statement, is_wrong) = each(
-    ("outline", true),
-    ("load a", true),
-    ("combination c", true),
-    ("force f x", true),
-    ("undercut u 0,0 x", true),
-    ("undercut u 0,0 6,0 1 0", true),
-    ("bearing c x", true),
-    ("hole 1,1 2,2 3,3", false),
-    ("load b 1,1 2,2", false),
-    ("combination d", false),
-    ("undercut u 0,0 6,6 1", false),
-    ("bearing x", false),
-    ("bearing 2", false),
-    ("bearing c 2", false),
-  )
-  expect complaint_of("{above}{statement}\n# A remark\n1")
-    == if is_wrong { complaint_of(above + statement) } else { goes_on_at(9) }
 }
 
 test "a hole below a combination isn't blamed before the load that takes that one's name" {

@@ -2,9 +2,9 @@
 import server/scenarios { CommandResult, run_command }
 
 const rectangle = "outline 0,0 6,0 6,4 0,4\n"
-const pad = "outline 0,0 6000,0 6000,4000 0,4000\n"
+pub const pad = "outline 0,0 6000,0 6000,4000 0,4000\n"
 
-const pad_rounded = """
+pub const pad_rounded = """
   Full support
     area (mm^2)       24000000
     center (mm)       (3000, 2000)
@@ -21,7 +21,7 @@ const pad_exact = pad_rounded
   .replace("(3000, 1333.333)", "(3000, 4000/3) ~ (3000, 1333.333)")
   .replace("(3000, 2666.667)", "(3000, 8000/3) ~ (3000, 2666.667)")
 
-fn run_tool(arguments: Str, input: Str = "", files: [(Str, [u8])] = []) -> CommandResult {
+pub fn run_tool(arguments: Str, input: Str = "", files: [(Str, [u8])] = []) -> CommandResult {
   var outcome = CommandResult {}
   scenarios.run(main, autostart: false, files: files, () => {
     outcome = run_command(arguments, input: input)
@@ -34,7 +34,7 @@ fn run_on_file(contents: Str) -> CommandResult {
   run_tool("design.txt", files: [("design.txt", contents)])
 }
 
-fn refusal(message: Str) -> CommandResult {
+pub fn refusal(message: Str) -> CommandResult {
   CommandResult { exit_code: 2, stderr: "footing: {message}\n" }
 }
 
@@ -140,47 +140,6 @@ test "the README's example gives the verdicts that it shows" with scenarios {
     """
   run = run_tool("--rounded -", pier)
   expect run.exit_code == 1 and run.stdout.ends_with(ending)
-}
-
-test "a shape that's half commented out doesn't join the one above" with scenarios {
-  (design, line) = each(
-    (pad + "# washout scour\n  -1000,5000 -3000,5000 -3000,-1000\nload wind 1800,2000\n", 3),
-    (
-      pad
-        + "load wind 2700,1700\nwashout a\n  0,500 0,0 2500,0 2500,500\n"
-        + "#washout b\n  6000,3000 6000,4000 3500,4000 3500,3000\n",
-      6,
-    ),
-    ("outline 0,0 6000,0\n  # the far side\n\n  6000,4000 0,4000\nload wind 3000,2000\n", 4),
-  )
-  expect run_tool("--rounded -", design)
-    == refusal("line {line}: a statement can't go on after a comment line")
-}
-
-test "a shape may be annotated, and one that's all commented out is left out" with scenarios {
-  design = """
-    # A pier.
-    outline  # in plan
-      0,0 6000,0  # the near side
-
-      6000,4000 0,4000
-    # washout scour
-    #   -1000,5000 -3000,5000 -3000,-1000
-    load wind 1800,2000
-    # The end.
-
-    """
-  expected = """
-    {pad_rounded}
-      load wind at (1800, 2000) FAILS
-        least pressure  -0.200
-        lifts most at   (6000, 0)
-                        (6000, 4000)
-
-    1 load check, 1 failed
-
-    """
-  expect run_tool("--rounded -", design) == CommandResult { exit_code: 1, stdout: expected }
 }
 
 test "portions whose names differ only in capitals aren't checked apart" with scenarios {
