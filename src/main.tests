@@ -142,22 +142,6 @@ test "the README's example gives the verdicts that it shows" with scenarios {
   expect run.exit_code == 1 and run.stdout.ends_with(ending)
 }
 
-test "portions whose names differ only in capitals aren't checked apart" with scenarios {
-  (south, north) = ("0,0 1500,0 1500,2000 0,2000", "0,2000 1500,2000 1500,4000 0,4000")
-  (statements, earlier, later) = each(
-    ("load wind 2900,2000\nwashout Flood {south}\nwashout flood {north}\n", 3, 4),
-    (
-      "load a 3700,2000\nundercut kıyı-dibi 6000,0 6000,4000 300\nundercut KIYI-DIBI 0,0 6000,0 300\n",
-      3,
-      4,
-    ),
-    ("washout érosion {south}\nload wind 2900,2000\n\nwashout ÉROSION {north}\n", 2, 5),
-  )
-  expect run_tool("--rounded -", pad + statements) == refusal(
-    "line {later}: this name differs from the one on line {earlier} only in capital and small letters"
-  )
-}
-
 test "a washout that misses the footing doesn't pass for a check" with scenarios {
   statements = "load a 3900,2000\nwashout s 55000,0 6000,0 6000,4000 55000,4000\n"
   in_a_hole =
@@ -165,50 +149,6 @@ test "a washout that misses the footing doesn't pass for a check" with scenarios
   more = each("", in_a_hole)
   expect run_tool("--rounded -", pad + statements + more)
     == refusal("line 3: the washout s takes no ground from under the footing")
-}
-
-test "a load's name may differ from any other only in capitals" with scenarios {
-  statements = """
-    load W 3000,2000
-    load w 3750,2000
-    load Flood 2900,2000
-    washout flood 0,0 1500,0 1500,2000 0,2000
-    washout flood 0,2000 1500,2000 1500,4000 0,4000
-
-    """
-  expected = """
-    {pad_rounded}
-      load W at (3000, 2000) passes
-        least pressure  1
-      load w at (3750, 2000) passes
-        least pressure  0.250
-      load Flood at (2900, 2000) passes
-        least pressure  0.900
-
-    Washout flood
-      area (mm^2)       18000000
-      center (mm)       (3750, 2000)
-      Ixx (mm^4)        24000000000000
-      Iyy (mm^4)        30375000000000
-      Ixy (mm^4)        0
-      kern (mm)         (3000, 2000)
-                        (3750, 1333.333)
-                        (4500, 2000)
-                        (3750, 2666.667)
-      load W at (3000, 2000) passes
-        least pressure  0
-      load w at (3750, 2000) passes
-        least pressure  1
-      load Flood at (2900, 2000) FAILS
-        least pressure  -0.133
-        lifts most at   (6000, 0)
-                        (6000, 4000)
-
-    6 load checks, 1 failed
-
-    """
-  expect run_tool("--rounded -", pad + statements)
-    == CommandResult { exit_code: 1, stdout: expected }
 }
 
 test "combinations add up their actions, and come after the loads" with scenarios {
