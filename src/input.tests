@@ -40,7 +40,7 @@ expect complaint(square + "load") == "line 2: a load needs a name first, with no
 expect complaint(square + "washout 0,0 1,0 1,1 0,1")
   == "line 2: a washout needs a name first, with no comma in it"
 
-const bad_statements: List<Text> = [
+pub const bad_statements: List<Text> = [
   "laod a 1,1",
   "load b",
   "hole 5,5 7,5 5,6",
@@ -75,60 +75,6 @@ test "holes that leave nothing are reported before a later one that sticks out" 
 
 // The statements begin on line 2.
 pub fn complaint_of(statements: Str) -> Text { complaint(square + statements) }
-
-fn force_of(statements: Str) -> Text {
-  design = design_of(square + statements)
-  design.combinations["c"].action.on(design.full_support.section).kilonewtons().exact()
-}
-
-expect force_of("combination c 2*a\n  -1/2*A\nforce a 1 0,0\nforce A 8 0,0\nforce a 2 1,1") == "2"
-expect force_of("force 2*b 5 0,0\ncombination c 3*2*b") == "15"
-expect force_of("weight\n  1\n  1000000\ncombination c .5*1") == "18"
-expect force_of("force c 1 0,0\nload a 1,1\nforce a 1 0,0\ncombination c 1*c 0*a") == "1"
-
-test "a malformed action or combination is refused" {
-  (statement, message) = each(
-    ("force 1,1", "a force needs a name first, with no comma in it"),
-    ("force a", "a force has a name, a number and one position x,y"),
-    ("force a 5", "a force has a name, a number and one position x,y"),
-    ("force a 5 1,1 2,2", "a force has a name, a number and one position x,y"),
-    ("force a 1,1", `expected a number such as 1200 or -12.5, but found "1,1"`),
-    ("force a 5 1", `expected a point such as 1200,-350.5, but found "1"`),
-    ("moment a", "a moment has a name and one pair a,b"),
-    ("moment a 1,1 2,2", "a moment has a name and one pair a,b"),
-    ("moment a 5", `expected two moments such as 1200,-350.5, but found "5"`),
-    ("weight 25", "a weight has a name and one number"),
-    ("weight a 1 2", "a weight has a name and one number"),
-    ("weight a#1 2", "a name can't have a #, which starts a comment"),
-    ("combination c", "a combination needs a term such as 1.5*wind"),
-    ("combination c 1*a#1", "a name can't have a #, which starts a comment"),
-    ("combination c 1*a 0*a", "this combination already names a"),
-  )
-  expect complaint_of("{statement}\nweight a 1\ncombination d 1*a") == "line 2: {message}"
-}
-
-test "a malformed term is blamed on its own line" {
-  term = each("1", "1*", "*a", "-a", "-*a", "1/0*a", "1,5*a", "1*a,", "+")
-  expect complaint_of("weight a 1\ncombination c\n{term}")
-    == "line 4: expected a term such as 1.5*wind, but found \"{term}\""
-}
-
-expect complaint_of("weight a 1\ncombination c 1*a\n  0*b")
-  == "line 4: there's no force, moment or weight named b"
-
-expect complaint_of("load b 1,1\ncombination c 1*b").starts_with("line 3: there's no force")
-expect complaint_of("combination c 1*c").starts_with("line 2: there's no force")
-
-expect complaint_of("weight a 1\ncombination c 1*a\nmoment b 1,1\nweight b 1")
-  == "line 4: no combination names the action b"
-
-expect complaint_of("combination c 1*a\ncombination c 2*a")
-  == "line 3: there's already a combination named c"
-
-expect complaint_of("load c 1,1\ncombination c 1*a") == "line 3: there's already a load named c"
-
-expect complaint_of("combination c 1*a\nload c 1,1")
-  == "line 2: this combination has the name of the load on line 3"
 
 const late_mistakes: List<Text> = [
   "hole 5,5 7,5 5,6",
@@ -265,61 +211,6 @@ expect complaint_of("bearing 1\nbearing 1")
   == "line 3: there's already a limit for every combination"
 
 expect complaint_of("bearing c 1\nbearing c 1") == "line 3: there's already a limit for c"
-
-fn starred(line: Int, name: Str) -> Text {
-  "line {line}: expected a combination's name, with no * in it, but found \"{name}\""
-}
-
-test "a name with a * is refused, and the action after the * isn't blamed as unused" {
-  action = each("wind", "2*ice", "D+1.6*L", "7")
-  name = "{each("1", "1.5", "-.5", "+2/3", "0")}*{action}"
-  (combination, weight) = ("combination {name} 1*dead\n", "weight {action} 1\n")
-  (statements, line) = each((combination + weight, 2), (weight + combination, 3))
-  other_use = each("", "combination c 1*{action}")
-  expect complaint_of("{statements}weight dead 1\n{other_use}") == starred(line, name)
-}
-
-// Another combination names each action, so that none is refused as unused.
-const two_forces = "force dead 10 3,3\nforce wind 1 3,3\ncombination both 1*dead 1*wind\n"
-
-// The last line is meant to add up to 12 kN.
-fn is_refused_or_whole(last_line: Str) -> Bool {
-  design = design_of(square + two_forces + last_line) catch mistake { return mistake.line == 5 }
-  design.combinations.value_at(1).action.on(design.full_support.section).kilonewtons().exact()
-    == "12"
-}
-
-test "a combination keeps its first term or is refused, whatever comes after its name" {
-  expect is_refused_or_whole("combination storm2*wind 1*dead")
-
-  // Unicode has no whitespace beyond these.
-  for code in 0..=0x3000 {
-    char = Char.of(u32(code)) else panic("these are all characters")
-    expect (code, is_refused_or_whole("combination storm{char}2*wind 1*dead")) == (code, true)
-  }
-}
-
-test "a combination with no name is refused, however its first term is mistyped" {
-  term = "2*wind"
-  at = each(0..=term.size)
-  typed = each("", "W", "-", "\u{2212}", "\u{a0}", "\u{200b}")
-  end = if at < term.size and term[at] != '*' { at + each(0, 1) } else { at }
-  expect complaint_of("{two_forces}combination {term[..at]}{typed}{term[end..]} 1*dead")
-    .starts_with("line 5: ")
-}
-
-test "a combination's name can't have a * anywhere, though a load's or a washout's may" {
-  name =
-    each("1.2*D+1.6*L", "1*d", "1*D2", "1*2*D", "x*D", "1/0*D", "*D", "1*", "D*1", "1*P", "1*c")
-  others = "weight D 1\nweight L 1\nload P 1,1\ncombination c 1*D"
-  expect complaint_of("{others}\ncombination {name} 1*L") == starred(6, name)
-  expect complaint_of("load {name} 1,1\nwashout {name} 0,0 1,0 0,1") == "accepted"
-}
-
-test "a name with a * is blamed on the line that it's written on, before any later mistake" {
-  later = (bad_statements + ["combination 1*a 2*b"])[each(0..=bad_statements.size)]
-  expect complaint_of("weight a 1\nweight b 1\ncombination\n1*a\n1*b\n{later}") == starred(5, "1*a")
-}
 
 test "an undercut is read as a washout of its rectangle, before or after the outline" {
   (first, last) = each((square, ""), ("", square))

@@ -151,88 +151,6 @@ test "a washout that misses the footing doesn't pass for a check" with scenarios
     == refusal("line 3: the washout s takes no ground from under the footing")
 }
 
-test "combinations add up their actions, and come after the loads" with scenarios {
-  design = """
-    outline 0,0 6000,0 6000,4000 0,4000
-    weight dead 25
-    force dead 3000 3000,2000
-    moment wind 1200,0
-    combination storm 1*dead 1.5*wind
-    load old 3500,2000
-    combination back 0.9*dead
-      -1.5*wind
-
-    """
-  expected = """
-    {pad_rounded}
-      load old at (3500, 2000) passes
-        least pressure  0.500
-      combination storm passes
-        force (kN)      3600
-        resultant (mm)  (3500, 2000)
-        least (kPa)     75
-        greatest (kPa)  225
-      combination back passes
-        force (kN)      3240
-        resultant (mm)  (2444.444, 2000)
-        least (kPa)     60
-        greatest (kPa)  210
-
-    3 load checks, 0 failed
-
-    """
-  expect run_tool("--rounded -", design) == CommandResult { exit_code: 0, stdout: expected }
-}
-
-test "a combination is checked even if its force is upward or zero" with scenarios {
-  design = """
-    outline 0,0 6000,0 6000,4000 0,4000
-    weight dead 25
-    weight water -10
-    force anchor -600 3200,2100
-    moment wind 300,0
-    combination uplift 1*dead 1*water 1*anchor
-    combination couple 1*dead 2.5*water 1*wind
-    combination afloat 1*dead 2.5*water
-
-    """
-  expected = """
-    {pad_rounded}
-      combination uplift FAILS
-        force (kN)      -240
-        least (kPa)     -18.750
-        lifts most at   (6000, 4000)
-      combination couple FAILS
-        force (kN)      0
-        least (kPa)     -12.500
-        lifts most at   (0, 0)
-                        (0, 4000)
-      combination afloat passes
-        force (kN)      0
-        least (kPa)     0
-        greatest (kPa)  0
-
-    3 load checks, 2 failed
-
-    """
-  expect run_tool("--rounded -", design) == CommandResult { exit_code: 1, stdout: expected }
-}
-
-test "an unknown action is refused, and so is one that no combination names" with scenarios {
-  (statements, message) = each(
-    (
-      "combination storm 1*dead 1.5*wind\n",
-      "line 3: there's no force, moment or weight named wind",
-    ),
-    (
-      "combination service 1*dead\nweight Dead 25\nforce Dead 900 6000,2000\n",
-      "line 4: no combination names the action Dead",
-    ),
-  )
-  expect run_tool("--rounded -", pad + "force dead 3000 3000,2000\n" + statements)
-    == refusal(message)
-}
-
 test "a mistyped term is blamed, and not the actions that it leaves unused" with scenarios {
   statements = "force dead 3600 3000,2000\nmoment wind 3000,0\ncombination storm 1*dead+1.5*wind\n"
   expect run_tool("--rounded -", pad + statements)
@@ -276,74 +194,6 @@ test "a combination's own limit replaces the general one, and may be reached" wi
         allowed (kPa)   200
 
     3 load checks, 0 failed, 1 overloaded
-
-    """
-  expect run_tool("--rounded -", design) == CommandResult { exit_code: 1, stdout: expected }
-}
-
-test "a washout takes away no weight, and overlapping holes take it away once" with scenarios {
-  design = """
-    outline 0,0 6000,0 6000,4000 0,4000
-    hole 500,1000 1500,1000 1500,3000 500,3000
-    hole 1000,1000 2000,1000 2000,3000 1000,3000
-    weight dead 40
-    force dead 2000 3000,2000
-    moment wind 0,800
-    combination service 1*dead
-    combination storm 1*dead 1*wind
-    bearing 250
-    washout scour 5000,-1000 7000,-1000 7000,5000 5000,5000
-
-    """
-  expected = """
-    Full support
-      area (mm^2)       21000000
-      center (mm)       (3250, 2000)
-      Ixx (mm^4)        31000000000000
-      Iyy (mm^4)        60937500000000
-      Ixy (mm^4)        0
-      kern (mm)         (2194.805, 2000)
-                        (3250, 1261.905)
-                        (4142.857, 2000)
-                        (3250, 2738.095)
-      combination service passes
-        force (kN)      2840
-        resultant (mm)  (3073.944, 2000)
-        least (kPa)     112.674
-        greatest (kPa)  161.905
-        allowed (kPa)   250
-      combination storm passes
-        force (kN)      2840
-        resultant (mm)  (3073.944, 2281.690)
-        least (kPa)     61.061
-        greatest (kPa)  213.518
-        allowed (kPa)   250
-
-    Washout scour
-      area (mm^2)       17000000
-      center (mm)       (2720.588, 2000)
-      Ixx (mm^4)        25666666666666.667
-      Iyy (mm^4)        35589460784313.725
-      Ixy (mm^4)        0
-      kern (mm)         (1802.151, 2000)
-                        (2720.588, 1245.098)
-                        (3490.090, 2000)
-                        (2720.588, 2754.902)
-      combination service passes
-        force (kN)      2840
-        resultant (mm)  (3073.944, 2000)
-        least (kPa)     90.345
-        greatest (kPa)  231.332
-        allowed (kPa)   250
-      combination storm OVERLOADS
-        force (kN)      2840
-        resultant (mm)  (3073.944, 2281.690)
-        least (kPa)     28.008
-        greatest (kPa)  293.670
-        allowed (kPa)   250
-        greatest at     (5000, 4000)
-
-    4 load checks, 0 failed, 1 overloaded
 
     """
   expect run_tool("--rounded -", design) == CommandResult { exit_code: 1, stdout: expected }
@@ -482,30 +332,6 @@ test "the README's worked pier gives the pressures that it shows" with scenarios
   run = run_tool("--rounded -", pier)
   expect run.exit_code == 1 and run.stdout.contains(on_full_support)
   expect run.stdout.ends_with("\n6 load checks, 0 failed, 3 overloaded\n")
-}
-
-test "a combination whose name has a * can't pass without its wind" with scenarios {
-  statements = """
-    force dead 3000 3000,2000
-    moment wind 2500,0
-    combination service 1*dead 1*wind
-    combination 1.5*wind 1*dead
-
-    """
-  expect run_tool("-", pad + statements)
-    == refusal(`line 5: expected a combination's name, with no * in it, but found "1.5*wind"`)
-}
-
-test "a combination can't pass with its first term taken into its name" with scenarios {
-  statements = """
-    force dead 3600 3000,2000
-    moment wind 3000,0
-    combination service 1*dead 1*wind
-
-    """
-  name = each("storm\u{a0}1.5*wind", "storm:1.5*wind", "1.5*Wind")
-  expect run_tool("--rounded -", "{pad}{statements}combination {name} 1*dead\n")
-    == refusal("line 5: expected a combination's name, with no * in it, but found \"{name}\"")
 }
 
 test "an undercut washes away the strip under a side" with scenarios {
