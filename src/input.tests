@@ -76,7 +76,7 @@ test "holes that leave nothing are reported before a later one that sticks out" 
 // The statements begin on line 2.
 pub fn complaint_of(statements: Str) -> Text { complaint(square + statements) }
 
-const late_mistakes: List<Text> = [
+pub const late_mistakes: List<Text> = [
   "hole 5,5 7,5 5,6",
   "weight unused 1",
   "combination c 1*unknown",
@@ -138,79 +138,6 @@ test "a name that's mistyped where it's used is blamed there, in any order of li
     }
   }
 }
-
-fn limits_of(statements: Str) -> Text {
-  design = design_of("{square}{statements}\nweight a 1\ncombination c 1*a\ncombination 7 1*a")
-  design.combinations
-    .map((_, found) => found.limit.map(limit => limit.exact()) else "none")
-    .join(" ")
-}
-
-expect limits_of("") == "none none"
-expect limits_of("bearing 7# a remark") == "7 7"
-expect limits_of("bearing 7\n  0.5\nbearing c 3") == "3 1/2"
-expect limits_of("bearing c 300\nbearing 200") == "300 200"
-expect limits_of("bearing 200\nbearing c 100") == "100 200"
-
-fn unlimited(line: Int, name: Str) -> Text {
-  "line {line}: the combination {name} needs a limit, since the file has a bearing"
-}
-
-test "with any bearing, each combination gets a limit, or the first without one is blamed" (
-  has_own: List<Bool>,
-  has_general: Bool,
-) {
-  var statements = "weight w 1\ncombination limited 1*w\nbearing limited 1\n"
-  for at in 0..has_own.size { statements += "combination\n{at} 1*w\n" }
-  for at, is_given in has_own {
-    if is_given { statements += "bearing {at} 1\n" }
-  }
-
-  if has_general { statements += "bearing 2" }
-  if not has_general and has_own.find(false) is some(at) {
-    expect complaint_of(statements) == unlimited(5 + 2 * at, "{at}")
-  } else {
-    expect design_of(square + statements).combinations.all((_, found) => found.limit is not none)
-  }
-}
-
-test "a missing limit gives way to an unknown name, and to no other mistake below it" {
-  statements = "weight a 1\ncombination free 1*a\ncombination held 1*a\nbearing held 1\n"
-  other = (late_mistakes + ["hole 0,0 6,0 6,6 0,6"])[each(0..=late_mistakes.size)]
-  expect complaint_of(statements + other)
-    == if other.contains("unknown") {
-      complaint_of("\n\n\n\n{other}")
-    } else {
-      unlimited(3, "free")
-    }
-}
-
-test "a missing limit isn't reported before a mistake above it, or an unreadable line" {
-  statements = "combination free 1*a\ncombination held 1*a\nbearing held 1\nweight a 1"
-  above = late_mistakes[each(0..late_mistakes.size)]
-  expect complaint_of("{above}\n{statements}") == complaint_of(above)
-  expect complaint_of("{statements}\nbaering free 1").starts_with("line 6: ")
-}
-
-test "a limit that's malformed, isn't above 0 or names no combination is refused" {
-  (statement, message) = each(
-    ("bearing", "a bearing has one number, which may follow a combination's name"),
-    ("bearing c 1 2", "a bearing has one number, which may follow a combination's name"),
-    ("bearing c", `expected a number such as 1200 or -12.5, but found "c"`),
-    ("bearing 200 kPa", `expected a number such as 1200 or -12.5, but found "kPa"`),
-    ("bearing 0", `expected a limit above 0, but found "0"`),
-    ("bearing c -0.1", `expected a limit above 0, but found "-0.1"`),
-    ("bearing C 1", "there's no combination named C"),
-    ("bearing a 1", "there's no combination named a"),
-  )
-  expect complaint_of("{statement}\nweight a 1\nload a 1,1\ncombination c 1*a")
-    == "line 2: {message}"
-}
-
-expect complaint_of("bearing 1\nbearing 1")
-  == "line 3: there's already a limit for every combination"
-
-expect complaint_of("bearing c 1\nbearing c 1") == "line 3: there's already a limit for c"
 
 test "an undercut is read as a washout of its rectangle, before or after the outline" {
   (first, last) = each((square, ""), ("", square))

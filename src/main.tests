@@ -17,7 +17,7 @@ pub const pad_rounded = """
                       (3000, 2666.667)
   """
 
-const pad_exact = pad_rounded
+pub const pad_exact = pad_rounded
   .replace("(3000, 1333.333)", "(3000, 4000/3) ~ (3000, 1333.333)")
   .replace("(3000, 2666.667)", "(3000, 8000/3) ~ (3000, 2666.667)")
 
@@ -155,136 +155,6 @@ test "a mistyped term is blamed, and not the actions that it leaves unused" with
   statements = "force dead 3600 3000,2000\nmoment wind 3000,0\ncombination storm 1*dead+1.5*wind\n"
   expect run_tool("--rounded -", pad + statements)
     == refusal("line 4: there's no force, moment or weight named dead+1.5*wind")
-}
-
-test "a combination's own limit replaces the general one, and may be reached" with scenarios {
-  design = """
-    outline 0,0 6000,0 6000,4000 0,4000
-    bearing 200
-    combination storm 1*dead 1.5*wind
-    combination gust 1*dead 1.5*wind
-    combination calm 1*dead 0*wind
-    bearing gust 225
-    force dead 1800 2000,2000
-    force dead 1800 4000,2000
-    moment wind 1200,0
-
-    """
-  expected = """
-    {pad_rounded}
-      combination storm OVERLOADS
-        force (kN)      3600
-        resultant (mm)  (3500, 2000)
-        least (kPa)     75
-        greatest (kPa)  225
-        allowed (kPa)   200
-        greatest at     (6000, 0)
-                        (6000, 4000)
-      combination gust passes
-        force (kN)      3600
-        resultant (mm)  (3500, 2000)
-        least (kPa)     75
-        greatest (kPa)  225
-        allowed (kPa)   225
-      combination calm passes
-        force (kN)      3600
-        resultant (mm)  (3000, 2000)
-        least (kPa)     150
-        greatest (kPa)  150
-        allowed (kPa)   200
-
-    3 load checks, 0 failed, 1 overloaded
-
-    """
-  expect run_tool("--rounded -", design) == CommandResult { exit_code: 1, stdout: expected }
-}
-
-test "pressures are exact, and a combination fails where no ground is left" with scenarios {
-  design = """
-    outline 0,0 3000,0 3000,1000 1000,1000 1000,2000 0,2000
-    weight dead 24
-    force column 500 1200,700
-    moment column -12.5,10
-    combination light 1*dead 2/3*column
-    combination heavy 1.35*dead 1.5*column
-    bearing heavy 200
-    bearing light 150
-    washout all -1,-1 3001,-1 3001,2001 -1,2001
-
-    """
-  expected = """
-    Full support
-      area (mm^2)       4000000
-      center (mm)       (1250, 750)
-      Ixx (mm^4)        3250000000000/3 ~ 1083333333333.333
-      Iyy (mm^4)        9250000000000/3 ~ 3083333333333.333
-      Ixy (mm^4)        -750000000000
-      kern (mm)         (17000/21, 6000/7) ~ (809.524, 857.143)
-                        (29000/27, 16000/27) ~ (1074.074, 592.593)
-                        (1400, 1600/3) ~ (1400, 533.333)
-                        (5600/3, 600) ~ (1866.667, 600)
-                        (1000, 10000/9) ~ (1000, 1111.111)
-      combination light passes
-        force (kN)      1288/3 ~ 429.333
-        resultant (mm)  (191875/161, 117000/161) ~ (1191.770, 726.708)
-        least (kPa)     973/12 ~ 81.083
-        greatest (kPa)  8177/60 ~ 136.283
-        allowed (kPa)   150
-      combination heavy OVERLOADS
-        force (kN)      4398/5 ~ 879.600
-        resultant (mm)  (869375/733, 531000/733) ~ (1186.050, 724.420)
-        least (kPa)     12867/80 ~ 160.838
-        greatest (kPa)  22803/80 ~ 285.038
-        allowed (kPa)   200
-        greatest at     (0, 0)
-
-    Washout all
-      no ground is left under the footing
-      combination light FAILS
-      combination heavy FAILS
-
-    4 load checks, 2 failed, 1 overloaded
-
-    """
-  expect run_tool("-", design) == CommandResult { exit_code: 1, stdout: expected }
-  expect run_tool("-", design.replace("bearing light 150\n", ""))
-    == refusal("line 5: the combination light needs a limit, since the file has a bearing")
-}
-
-test "a mistyped bearing is blamed, and not the combination that it was meant for" with scenarios {
-  statements = """
-    force dead 3600 3000,2000
-    moment wind 3000,0
-    combination service 1*dead
-    combination storm 1*dead 1*wind
-    bearing service 200
-    bearing stom 300
-
-    """
-  expect run_tool("--rounded -", pad + statements)
-    == refusal("line 7: there's no combination named stom")
-}
-
-test "a combination whose limit was forgotten doesn't pass at any pressure" with scenarios {
-  statements = """
-    force dead 3600 3000,2000
-    combination a 1*dead
-    combination b 9*dead
-    bearing a 200
-
-    """
-  expect run_tool("--rounded -", pad + statements)
-    == refusal("line 4: the combination b needs a limit, since the file has a bearing")
-}
-
-test "a limit is refused in a file without combinations" with scenarios {
-  expect run_tool("--rounded -", pad + "load wind 3500,2000\nbearing 200\n")
-    == refusal("line 3: a limit is only for combinations, and there are none")
-}
-
-test "a limit adds the third count even if nothing overloads, and isn't for loads" with scenarios {
-  run = run_tool("-", pad + "load a 3500,2000\nweight w 1\ncombination c 0*w\nbearing 0.001")
-  expect run.exit_code == 0 and run.stdout.ends_with("\n2 load checks, 0 failed, 0 overloaded\n")
 }
 
 test "the README's worked pier gives the pressures that it shows" with scenarios {
@@ -712,45 +582,6 @@ test "a channel that cuts the support in two can widen the kern" with scenarios 
 
     """
   expect run_tool("--rounded -", design) == CommandResult { exit_code: 1, stdout: expected }
-}
-
-test "a limit that's a fraction is compared exactly" with scenarios {
-  design = """
-    outline 0,0 6000,0 6000,4000 0,4000
-    force dead 1000 3000,2000
-    moment wind 0,-100
-    combination calm 1*dead
-    combination storm 1*dead 4/3*wind
-    bearing 125/3
-    washout all -1,-1 6001,-1 6001,4001 -1,4001
-
-    """
-  expected = """
-    {pad_exact}
-      combination calm passes
-        force (kN)      1000
-        resultant (mm)  (3000, 2000)
-        least (kPa)     125/3 ~ 41.667
-        greatest (kPa)  125/3 ~ 41.667
-        allowed (kPa)   125/3 ~ 41.667
-      combination storm OVERLOADS
-        force (kN)      1000
-        resultant (mm)  (3000, 5600/3) ~ (3000, 1866.667)
-        least (kPa)     100/3 ~ 33.333
-        greatest (kPa)  50
-        allowed (kPa)   125/3 ~ 41.667
-        greatest at     (0, 0)
-                        (6000, 0)
-
-    Washout all
-      no ground is left under the footing
-      combination calm FAILS
-      combination storm FAILS
-
-    4 load checks, 2 failed, 1 overloaded
-
-    """
-  expect run_tool("-", design) == CommandResult { exit_code: 1, stdout: expected }
 }
 
 test "of several mistakes, just the first is printed" with scenarios {
