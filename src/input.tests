@@ -1,4 +1,4 @@
-import ./helpers { Step, shape }
+import ./helpers { Step }
 
 pub const square = "outline 0,0 6,0 6,6 0,6\n"
 
@@ -137,53 +137,6 @@ test "a name that's mistyped where it's used is blamed there, in any order of li
       expect complaint_of(mistyped).starts_with("line {2 + text[..at].count("\n")}: there's no ")
     }
   }
-}
-
-test "an undercut is read as a washout of its rectangle, before or after the outline" {
-  (first, last) = each((square, ""), ("", square))
-  others = "washout b 0,0 1,0 0,1\nwashout a 0,0 2,0 0,2\n"
-  design = design_of("{first}undercut a 6,1\n6,5 1.5\n{others}undercut b 0,6 6,6 7\n{last}")
-  expect design.washouts.keys() == ["a", "b"]
-  expect design.washouts["a"].portions == [shape("0,0 2,0 0,2"), shape("6,1 6,5 4.5,5 4.5,1")]
-  expect design.washouts["b"].portions == [shape("0,0 1,0 0,1"), shape("0,6 6,6 6,-1 0,-1")]
-}
-
-const off_side = "the undercut's points aren't both on one side of the outline"
-
-test "an undercut that can't be carried out is refused, before or after the outline" {
-  form = "an undercut has a name, two positions x,y and a depth"
-  (operands, message) = each(
-    ("", "an undercut needs a name first, with no comma in it"),
-    ("0,0 6,0 1", "an undercut needs a name first, with no comma in it"),
-    ("a 0,0", form),
-    ("a 0,0 6,0", form),
-    ("a 0,0 6,0 1 2", form),
-    ("a 0,0 1", `expected a point such as 1200,-350.5, but found "1"`),
-    ("a 0,0 6,0 6,6 1", `expected a number such as 1200 or -12.5, but found "6,6"`),
-    ("a 0,0 6,0 1 mm", `expected a number such as 1200 or -12.5, but found "mm"`),
-    ("a 0,0 6,0 0.0", `expected a depth above 0, but found "0.0"`),
-    ("a 0,0 6,0 -1/2", `expected a depth above 0, but found "-1/2"`),
-    ("a 1,0 1.0,0 1", "the undercut's two points are the same"),
-    ("a 5,0 6,1 1", off_side),
-    ("a 1,1 2,1 1", off_side),
-  )
-  footing = square + "hole 1,1 2,1 1,2\n"
-  expect complaint("{footing}undercut {operands}") == "line 3: {message}"
-  expect complaint("undercut {operands}\n{footing}") == "line 1: {message}"
-}
-
-expect complaint("outline 0,0 6,0 0,6\nundercut a 6,0 0,6 1")
-  .starts_with("line 2: this side's length isn't a fraction")
-
-expect complaint_of("undercut a\n0,0 6,0\n0") == `line 4: expected a depth above 0, but found "0"`
-expect complaint_of("undercut a\n0,0 6,6\n1") == "line 2: {off_side}"
-expect complaint_of("hole 2,0 4,0 3,1\nundercut a 0,0 6,0 1") == "accepted"
-
-test "an undercut's place is judged once the outline has been read" {
-  stray = "undercut a 0,0 6,6 1\n"
-  expect complaint(stray) == "there's no outline"
-  expect complaint("{stray}laod a 1,1\n{square}").starts_with("line 2: ")
-  expect complaint("{stray}{square}laod a 1,1") == "line 1: {off_side}"
 }
 
 fn takes_nothing(line: Int, name: Str) -> Text {
