@@ -1,5 +1,3 @@
-import ./helpers { Step }
-
 pub const square = "outline 0,0 6,0 6,6 0,6\n"
 
 pub fn design_of(text: [u8]) -> Design { parse(text.split('\n').map(line => copy line)) }
@@ -137,64 +135,6 @@ test "a name that's mistyped where it's used is blamed there, in any order of li
       expect complaint_of(mistyped).starts_with("line {2 + text[..at].count("\n")}: there's no ")
     }
   }
-}
-
-fn takes_nothing(line: Int, name: Str) -> Text {
-  "line {line}: the washout {name} takes no ground from under the footing"
-}
-
-// The two corners are on a grid of 6 by 6.
-data Patch { xs: (Step, Step), ys: (Step, Step), is_flood: Bool }
-
-fn Patch.covers(self, x: Int, y: Int) -> Bool {
-  (@xs.0 <= x) != (@xs.1 <= x) and (@ys.0 <= y) != (@ys.1 <= y)
-}
-
-fn Patch.name(self) -> Str {
-  if @is_flood { "flood" } else { "ice" }
-}
-
-test "a name is refused, on its first line, just if none of its pieces covers any ground" (
-  drawn: [Patch?; 4],
-) {
-  // The outline is an L, and the hole fills the square at its corner.
-  var text = "outline 1,1 5,1 5,2 2,2 2,5 1,5\nhole 1,1 2,1 2,2 1,2\n"
-  ground = [(2, 1), (3, 1), (4, 1), (1, 2), (1, 3), (1, 4)]
-  patches = drawn
-    .filter_map(patch => patch)
-    .filter(patch => patch.xs.0 != patch.xs.1 and patch.ys.0 != patch.ys.1)
-  for patch in patches {
-    ((left, right), (low, high)) = (patch.xs, patch.ys)
-    text += "washout {patch.name()}\n{left},{low} {right},{low} {right},{high} {left},{high}\n"
-  }
-
-  missing = patches.find_where(patch => not patches.any(piece => {
-    piece.is_flood == patch.is_flood and ground.any(((x, y)) => piece.covers(x, y))
-  }))
-
-  expect complaint(text)
-    == if missing is some(at) { takes_nothing(3 + 2 * at, patches[at].name()) } else { "accepted" }
-}
-
-test "an undercut that's all in a hole takes no ground, and a sliver is enough" {
-  hole = "hole 1,0 5,0 5,2 1,2\n"
-  (undercut, beside) = ("undercut a 1,0 5,0 2\n", "washout a 6,6 7,6 6,7\n")
-  pieces = each(undercut, undercut + beside, beside + undercut)
-  expect complaint_of(hole + pieces) == takes_nothing(3, "a")
-  expect complaint(pieces + hole + square) == takes_nothing(1, "a")
-  expect complaint_of("{hole}{pieces}undercut a 1,0 5,0 2.000000000000000000001") == "accepted"
-}
-
-test "a washout that takes no ground is reported only if there's no other mistake" {
-  mistakes = bad_statements + late_mistakes + [
-    "hole 0,0 6,0 6,6 0,6",
-    "bearing 1",
-    "weight a 1\ncombination b 1*a\ncombination c 1*a\nbearing b 1",
-  ]
-  other = mistakes[each(0..mistakes.size)]
-  far = "washout far 7,7 8,7 7,8\n"
-  expect complaint_of(far + other) == complaint_of("\n{other}")
-  expect complaint(far) == "there's no outline"
 }
 
 test "a hole below a combination isn't blamed before the load that takes that one's name" {

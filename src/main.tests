@@ -1,7 +1,7 @@
 // These tests run the real main on a simulated machine.
 import server/scenarios { CommandResult, run_command }
 
-const rectangle = "outline 0,0 6,0 6,4 0,4\n"
+pub const rectangle = "outline 0,0 6,0 6,4 0,4\n"
 pub const pad = "outline 0,0 6000,0 6000,4000 0,4000\n"
 
 pub const pad_rounded = """
@@ -36,47 +36,6 @@ fn run_on_file(contents: Str) -> CommandResult {
 
 pub fn refusal(message: Str) -> CommandResult {
   CommandResult { exit_code: 2, stderr: "footing: {message}\n" }
-}
-
-test "the check is repeated for each washout" with scenarios {
-  design = rectangle + "load dead 3,2\nwashout west 0,0 2,0 2,4 0,4\nwashout all 0,0 20,0 0,20"
-  expected = """
-    Full support
-      area (mm^2)       24
-      center (mm)       (3, 2)
-      Ixx (mm^4)        32
-      Iyy (mm^4)        72
-      Ixy (mm^4)        0
-      kern (mm)         (2, 2)
-                        (3, 4/3) ~ (3, 1.333)
-                        (4, 2)
-                        (3, 8/3) ~ (3, 2.667)
-      load dead at (3, 2) passes
-        least pressure  1
-
-    Washout west
-      area (mm^2)       16
-      center (mm)       (4, 2)
-      Ixx (mm^4)        64/3 ~ 21.333
-      Iyy (mm^4)        64/3 ~ 21.333
-      Ixy (mm^4)        0
-      kern (mm)         (10/3, 2) ~ (3.333, 2)
-                        (4, 4/3) ~ (4, 1.333)
-                        (14/3, 2) ~ (4.667, 2)
-                        (4, 8/3) ~ (4, 2.667)
-      load dead at (3, 2) FAILS
-        least pressure  -1/2 ~ -0.500
-        lifts most at   (6, 0)
-                        (6, 4)
-
-    Washout all
-      no ground is left under the footing
-      load dead at (3, 2) FAILS
-
-    3 load checks, 2 failed
-
-    """
-  expect run_tool("-", design) == CommandResult { exit_code: 1, stdout: expected }
 }
 
 test "it exits with 0 if no load fails" with scenarios {
@@ -142,15 +101,6 @@ test "the README's example gives the verdicts that it shows" with scenarios {
   expect run.exit_code == 1 and run.stdout.ends_with(ending)
 }
 
-test "a washout that misses the footing doesn't pass for a check" with scenarios {
-  statements = "load a 3900,2000\nwashout s 55000,0 6000,0 6000,4000 55000,4000\n"
-  in_a_hole =
-    "washout s 1100,1100 1900,1100 1900,1900\nhole 1000,1000 2000,1000 2000,2000 1000,2000\n"
-  more = each("", in_a_hole)
-  expect run_tool("--rounded -", pad + statements + more)
-    == refusal("line 3: the washout s takes no ground from under the footing")
-}
-
 test "a mistyped term is blamed, and not the actions that it leaves unused" with scenarios {
   statements = "force dead 3600 3000,2000\nmoment wind 3000,0\ncombination storm 1*dead+1.5*wind\n"
   expect run_tool("--rounded -", pad + statements)
@@ -204,89 +154,6 @@ test "the README's worked pier gives the pressures that it shows" with scenarios
   expect run.stdout.ends_with("\n6 load checks, 0 failed, 3 overloaded\n")
 }
 
-test "one piece of a washout may miss, and an accent keeps two names apart" with scenarios {
-  design = """
-    outline 0,0 6000,0 6000,4000 0,4000
-    force D 3000 3000,2000
-    force L 600 3000,2000
-    combination D+L 1*D 1*L
-    combination 1.2D+1.6L 1.2*D 1.6*L
-    bearing D+L 200
-    bearing 1.2D+1.6L 300
-    washout érosion 7000,0 8000,0 8000,4000
-    undercut érosion 6000,0 6000,4000 500
-    undercut EROSION 0,0 6000,0 100
-
-    """
-  expected = """
-    {pad_rounded}
-      combination D+L passes
-        force (kN)      3600
-        resultant (mm)  (3000, 2000)
-        least (kPa)     150
-        greatest (kPa)  150
-        allowed (kPa)   200
-      combination 1.2D+1.6L passes
-        force (kN)      4560
-        resultant (mm)  (3000, 2000)
-        least (kPa)     190
-        greatest (kPa)  190
-        allowed (kPa)   300
-
-    Washout érosion
-      area (mm^2)       22000000
-      center (mm)       (2750, 2000)
-      Ixx (mm^4)        29333333333333.333
-      Iyy (mm^4)        55458333333333.333
-      Ixy (mm^4)        0
-      kern (mm)         (1833.333, 2000)
-                        (2750, 1333.333)
-                        (3666.667, 2000)
-                        (2750, 2666.667)
-      combination D+L OVERLOADS
-        force (kN)      3600
-        resultant (mm)  (3000, 2000)
-        least (kPa)     119.008
-        greatest (kPa)  208.264
-        allowed (kPa)   200
-        greatest at     (5500, 0)
-                        (5500, 4000)
-      combination 1.2D+1.6L passes
-        force (kN)      4560
-        resultant (mm)  (3000, 2000)
-        least (kPa)     150.744
-        greatest (kPa)  263.802
-        allowed (kPa)   300
-
-    Washout EROSION
-      area (mm^2)       23400000
-      center (mm)       (3000, 2050)
-      Ixx (mm^4)        29659500000000
-      Iyy (mm^4)        70200000000000
-      Ixy (mm^4)        0
-      kern (mm)         (2000, 2050)
-                        (3000, 1400)
-                        (4000, 2050)
-                        (3000, 2700)
-      combination D+L passes
-        force (kN)      3600
-        resultant (mm)  (3000, 2000)
-        least (kPa)     142.012
-        greatest (kPa)  165.680
-        allowed (kPa)   200
-      combination 1.2D+1.6L passes
-        force (kN)      4560
-        resultant (mm)  (3000, 2000)
-        least (kPa)     179.882
-        greatest (kPa)  209.862
-        allowed (kPa)   300
-
-    6 load checks, 0 failed, 1 overloaded
-
-    """
-  expect run_tool("--rounded -", design) == CommandResult { exit_code: 1, stdout: expected }
-}
-
 test "a file may begin with a byte order mark, and have no loads" with scenarios {
   expected = """
     Full support
@@ -304,53 +171,6 @@ test "a file may begin with a byte order mark, and have no loads" with scenarios
     """
   expect run_on_file("\u{feff}outline 0,0 0,3000 6000,0\r\n")
     == CommandResult { exit_code: 0, stdout: expected }
-}
-
-test "a channel that cuts the support in two can widen the kern" with scenarios {
-  design = """
-    outline 0,0 6000,0 6000,4000 0,4000
-    load edge 4000,2000
-    load past 4000.001,2000
-    load far 4500,2000
-    washout channel 2000,-100 4000,-100 4000,4100 2000,4100
-
-    """
-  expected = """
-    {pad_rounded}
-      load edge at (4000, 2000) passes
-        least pressure  0
-      load past at (4000.001, 2000) FAILS
-        least pressure  -0.000
-        lifts most at   (0, 0)
-                        (0, 4000)
-      load far at (4500, 2000) FAILS
-        least pressure  -0.500
-        lifts most at   (0, 0)
-                        (0, 4000)
-
-    Washout channel
-      area (mm^2)       16000000
-      center (mm)       (3000, 2000)
-      Ixx (mm^4)        21333333333333.333
-      Iyy (mm^4)        69333333333333.333
-      Ixy (mm^4)        0
-      kern (mm)         (1555.556, 2000)
-                        (3000, 1333.333)
-                        (4444.444, 2000)
-                        (3000, 2666.667)
-      load edge at (4000, 2000) passes
-        least pressure  0.308
-      load past at (4000.001, 2000) passes
-        least pressure  0.308
-      load far at (4500, 2000) FAILS
-        least pressure  -0.038
-        lifts most at   (0, 0)
-                        (0, 4000)
-
-    6 load checks, 3 failed
-
-    """
-  expect run_tool("--rounded -", design) == CommandResult { exit_code: 1, stdout: expected }
 }
 
 test "of several mistakes, just the first is printed" with scenarios {
