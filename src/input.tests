@@ -1,3 +1,8 @@
+// Which mistake is reported, if there are several. The helpers here are for all tests that read a
+// file.
+import server/scenarios
+import ./main { pad, refusal, run_tool }
+
 pub const square = "outline 0,0 6,0 6,6 0,6\n"
 
 pub fn design_of(text: [u8]) -> Design { parse(text.split('\n').map(line => copy line)) }
@@ -6,6 +11,9 @@ pub fn complaint(text: [u8]) -> Text {
   _ = design_of(text) catch mistake { return mistake.message() }
   "accepted"
 }
+
+// The statements begin on line 2.
+pub fn complaint_of(statements: Str) -> Text { complaint(square + statements) }
 
 pub const bad_statements: List<Text> = [
   "laod a 1,1",
@@ -21,6 +29,16 @@ pub const bad_statements: List<Text> = [
 const stray_lines: List<Text> = ["// The wind", "\u{a0}load d 1,1", "\u{feff}load d 1,1", "1,x"]
 
 pub const bad_lines = bad_statements + stray_lines
+
+pub const late_mistakes: List<Text> = [
+  "hole 5,5 7,5 5,6",
+  "weight unused 1",
+  "combination c 1*unknown",
+  "bearing unknown 1",
+  "undercut u 0,0 6,6 1",
+]
+
+// --- Mistakes that are found while reading
 
 test "a bad line is blamed, whatever good statement it follows" {
   good = each("", "hole 1,1 2,1 1,2", "load a 1,1", "washout a 0,0 1,0 0,1", "undercut a 0,0 1,0 1")
@@ -40,16 +58,41 @@ test "holes that leave nothing are reported before a later one that sticks out" 
     == "the holes leave nothing of the footing"
 }
 
-// The statements begin on line 2.
-pub fn complaint_of(statements: Str) -> Text { complaint(square + statements) }
+test "a hole below a combination isn't blamed before the load that takes that one's name" {
+  expect complaint_of("combination c 1*a\nhole 5,5 7,5 5,6\nload c 1,1")
+    == "line 2: this combination has the name of the load on line 4"
+}
 
-pub const late_mistakes: List<Text> = [
-  "hole 5,5 7,5 5,6",
-  "weight unused 1",
-  "combination c 1*unknown",
-  "bearing unknown 1",
-  "undercut u 0,0 6,6 1",
-]
+test "of several mistakes, just the first is printed" with scenarios {
+  (design, message) = each(
+    (
+      "{pad}washout s 0,0 2000,2000 2000,0 0,2000\nload a 3000,2000\n",
+      "line 2: the washout crosses itself at (1000, 1000)",
+    ),
+    (
+      "hole 5000,1000 7000,1000 5000,2000\n{pad}undercut u 0,0 6000,4000 500\nlaod a 3000,2000\n",
+      "line 1: the hole reaches outside the outline",
+    ),
+    (
+      "{pad}washout far 7000,0 8000,0 8000,100\nweight ice 2\nundercut u 0,0 6000,4000 500\n"
+        + "force dead 3600 3000,2000\ncombination c 1*dead 1*wnd\n",
+      "line 4: the undercut's points aren't both on one side of the outline",
+    ),
+    (
+      "{pad}force dead 3600 3000,2000\ncombination storm 1*dead\nbearing storm\n"
+        + "# from the soil report\n  250\n",
+      "line 6: a statement can't go on after a comment line",
+    ),
+    (
+      "{pad}load a 3000,2000\nwashout far 7000,0 8000,0 8000,100\n"
+        + "hole 0,0 6000,0 6000,4000\nhole 0,0 6000,4000 0,4000\n",
+      "the holes leave nothing of the footing",
+    ),
+  )
+  expect run_tool("-", design) == refusal(message)
+}
+
+// --- Mistakes that only the whole file shows
 
 test "of two mistakes that only the whole file shows, the earlier is reported, as a rule" {
   var mistakes = late_mistakes + ["hole 0,0 6,0 6,6 0,6"]
@@ -106,7 +149,8 @@ test "a name that's mistyped where it's used is blamed there, in any order of li
   }
 }
 
-test "a hole below a combination isn't blamed before the load that takes that one's name" {
-  expect complaint_of("combination c 1*a\nhole 5,5 7,5 5,6\nload c 1,1")
-    == "line 2: this combination has the name of the load on line 4"
+test "a mistyped term is blamed, and not the actions that it leaves unused" with scenarios {
+  statements = "force dead 3600 3000,2000\nmoment wind 3000,0\ncombination storm 1*dead+1.5*wind\n"
+  expect run_tool("--rounded -", pad + statements)
+    == refusal("line 4: there's no force, moment or weight named dead+1.5*wind")
 }

@@ -1,4 +1,5 @@
-// These tests run the real main on a simulated machine.
+// The command's arguments, exit codes and examples. The helpers here run the real main on a
+// simulated machine, for other tests too.
 import server/scenarios { CommandResult, run_command }
 
 pub const rectangle = "outline 0,0 6,0 6,4 0,4\n"
@@ -38,6 +39,8 @@ pub fn refusal(message: Str) -> CommandResult {
   CommandResult { exit_code: 2, stderr: "footing: {message}\n" }
 }
 
+// --- Exit codes
+
 test "it exits with 0 if no load fails" with scenarios {
   passing = run_on_file(rectangle + "load dead 3,2\n")
   expect passing.exit_code == 0 and passing.stdout.ends_with("\n1 load check, 0 failed\n")
@@ -55,17 +58,6 @@ test "one failure anywhere is enough to exit with 1" with scenarios {
   expect run.stdout.count("FAILS") == 1 and run.stdout.count("passes") == 5
 }
 
-test "the report is the same from another corner, and with Windows line endings" with scenarios {
-  relisted = "outline 6,4 6,0 0,0 0,4\r\nload dead 3,2\r\n"
-  expect run_tool("-", relisted) == run_on_file(rectangle + "load dead 3,2\n")
-}
-
-test "--rounded leaves out the fractions, and hides no failure" with scenarios {
-  run = run_tool("--rounded -", rectangle + "load edge 4.000001,2")
-  expect run.exit_code == 1 and not run.stdout.has('/')
-  expect run.stdout.contains("load edge at (4.000, 2) FAILS\n    least pressure  -0.000\n")
-}
-
 test "bad input exits with 2, and prints no report" with scenarios {
   expect run_tool("x")
     == CommandResult { exit_code: 2, stderr: "footing: \"x\": no such file or folder\n" }
@@ -76,6 +68,40 @@ test "bad input exits with 2, and prints no report" with scenarios {
 
   expect run_tool("").exit_code == 2
 }
+
+// --- Files and options
+
+test "the report is the same from another corner, and with Windows line endings" with scenarios {
+  relisted = "outline 6,4 6,0 0,0 0,4\r\nload dead 3,2\r\n"
+  expect run_tool("-", relisted) == run_on_file(rectangle + "load dead 3,2\n")
+}
+
+test "a file may begin with a byte order mark, and have no loads" with scenarios {
+  expected = """
+    Full support
+      area (mm^2)       9000000
+      center (mm)       (2000, 1000)
+      Ixx (mm^4)        4500000000000
+      Iyy (mm^4)        18000000000000
+      Ixy (mm^4)        -4500000000000
+      kern (mm)         (1500, 750)
+                        (3000, 750)
+                        (1500, 1500)
+
+    0 load checks, 0 failed
+
+    """
+  expect run_on_file("\u{feff}outline 0,0 0,3000 6000,0\r\n")
+    == CommandResult { exit_code: 0, stdout: expected }
+}
+
+test "--rounded leaves out the fractions, and hides no failure" with scenarios {
+  run = run_tool("--rounded -", rectangle + "load edge 4.000001,2")
+  expect run.exit_code == 1 and not run.stdout.has('/')
+  expect run.stdout.contains("load edge at (4.000, 2) FAILS\n    least pressure  -0.000\n")
+}
+
+// --- README.md's examples
 
 // A thorough run also damages this input, which has every part of the format.
 test "the README's example gives the verdicts that it shows" with scenarios {
@@ -99,12 +125,6 @@ test "the README's example gives the verdicts that it shows" with scenarios {
     """
   run = run_tool("--rounded -", pier)
   expect run.exit_code == 1 and run.stdout.ends_with(ending)
-}
-
-test "a mistyped term is blamed, and not the actions that it leaves unused" with scenarios {
-  statements = "force dead 3600 3000,2000\nmoment wind 3000,0\ncombination storm 1*dead+1.5*wind\n"
-  expect run_tool("--rounded -", pad + statements)
-    == refusal("line 4: there's no force, moment or weight named dead+1.5*wind")
 }
 
 test "the README's worked pier gives the pressures that it shows" with scenarios {
@@ -152,52 +172,4 @@ test "the README's worked pier gives the pressures that it shows" with scenarios
   run = run_tool("--rounded -", pier)
   expect run.exit_code == 1 and run.stdout.contains(on_full_support)
   expect run.stdout.ends_with("\n6 load checks, 0 failed, 3 overloaded\n")
-}
-
-test "a file may begin with a byte order mark, and have no loads" with scenarios {
-  expected = """
-    Full support
-      area (mm^2)       9000000
-      center (mm)       (2000, 1000)
-      Ixx (mm^4)        4500000000000
-      Iyy (mm^4)        18000000000000
-      Ixy (mm^4)        -4500000000000
-      kern (mm)         (1500, 750)
-                        (3000, 750)
-                        (1500, 1500)
-
-    0 load checks, 0 failed
-
-    """
-  expect run_on_file("\u{feff}outline 0,0 0,3000 6000,0\r\n")
-    == CommandResult { exit_code: 0, stdout: expected }
-}
-
-test "of several mistakes, just the first is printed" with scenarios {
-  (design, message) = each(
-    (
-      "{pad}washout s 0,0 2000,2000 2000,0 0,2000\nload a 3000,2000\n",
-      "line 2: the washout crosses itself at (1000, 1000)",
-    ),
-    (
-      "hole 5000,1000 7000,1000 5000,2000\n{pad}undercut u 0,0 6000,4000 500\nlaod a 3000,2000\n",
-      "line 1: the hole reaches outside the outline",
-    ),
-    (
-      "{pad}washout far 7000,0 8000,0 8000,100\nweight ice 2\nundercut u 0,0 6000,4000 500\n"
-        + "force dead 3600 3000,2000\ncombination c 1*dead 1*wnd\n",
-      "line 4: the undercut's points aren't both on one side of the outline",
-    ),
-    (
-      "{pad}force dead 3600 3000,2000\ncombination storm 1*dead\nbearing storm\n"
-        + "# from the soil report\n  250\n",
-      "line 6: a statement can't go on after a comment line",
-    ),
-    (
-      "{pad}load a 3000,2000\nwashout far 7000,0 8000,0 8000,100\n"
-        + "hole 0,0 6000,0 6000,4000\nhole 0,0 6000,4000 0,4000\n",
-      "the holes leave nothing of the footing",
-    ),
-  )
-  expect run_tool("-", design) == refusal(message)
 }
