@@ -9,7 +9,9 @@ import math
 import os
 import random
 import subprocess
+from collections import namedtuple
 from concurrent.futures import ProcessPoolExecutor
+from dataclasses import dataclass
 from decimal import Decimal
 from fractions import Fraction
 from functools import cache
@@ -190,7 +192,7 @@ def check_combination(ground, total, limit):
     return "passes", rows
 
 
-def report(cases, loads, rounded_only, combined=(), has_bearing=False):
+def report(blocks, loads, rounded_only, combined=(), has_bearing=False):
     """Returns all that the program should print, and its exit code."""
     lines, failures, overloads = [], 0, 0
 
@@ -201,7 +203,7 @@ def report(cases, loads, rounded_only, combined=(), has_bearing=False):
             lines.append(f"  {label:16}  {both}")
             label = ""
 
-    for title, ground in cases.items():
+    for title, ground in blocks.items():
         lines.append(title)
         if ground:
             add_rows("area (mm^2)", [ground.area])
@@ -231,7 +233,7 @@ def report(cases, loads, rounded_only, combined=(), has_bearing=False):
                 add_rows(f"  {label}", values)
         lines.append("")
 
-    checks = len(cases) * (len(loads) + len(combined))
+    checks = len(blocks) * (len(loads) + len(combined))
     lines.append(f"{checks} load check{'' if checks == 1 else 's'}, {failures} failed")
     if has_bearing:
         lines[-1] += f", {overloads} overloaded"
@@ -371,65 +373,127 @@ def ground_left(outline, cuts):
     return Ground(pieces) if pieces else None
 
 
-def drop_misses(cases, statements):
-    """Expects a refusal for each name that takes no ground, and returns the other statements."""
-    for title, ground in list(cases.items())[1:]:
-        if ground and ground.area == cases["Full support"].area:
-            name = title.removeprefix("Washout ")
-            expect_refusal(statements, f"the washout {name} takes no ground")
-            statements = [found for found in statements if found[0].split()[1:2] != [name]]
-            del cases[title]
-    return statements
+def sticks_out(hole, outline):
+    return any(trapezoids(hole, [outline]))
+
+
+# A washout or an undercut, with the shape that it takes away.
+Portion = namedtuple("Portion", "name shape statement")
+
+
+@dataclass(frozen=True)
+class Site:
+    """A footing and its washouts: their statements, and the ground in each block, by its title."""
+    statements: list
+    blocks: dict
+
+    def misses(self):
+        """Returns the names of the washouts that take no ground."""
+        (_, whole), *washouts = self.blocks.items()
+        return [title.removeprefix("Washout ") for title, ground in washouts
+                if ground and ground.area == whole.area]
+
+    def without(self, names):
+        titles = [f"Washout {name}" for name in names]
+        return Site([(start, points) for start, points in self.statements
+                     if not any(start.split()[1:2] == [name] for name in names)],
+                    {title: ground for title, ground in self.blocks.items() if title not in titles})
+
+    def safe_loads(self, loads):
+        return {name: load for name, load in loads.items()
+                if all(ground and ground.check(load)[0] >= 0 for ground in self.blocks.values())}
+
+
+def footing_statements(outline, holes):
+    return [("outline", outline)] + [("hole", hole) for hole in holes]
+
+
+def lay_out(outline, holes, portions):
+    """Returns the site, with the outline and the holes stated anywhere among the portions."""
+    blocks = {"Full support": ground_left(outline, holes)}
+    for name in dict.fromkeys(portion.name for portion in portions):
+        cuts = [portion.shape for portion in portions if portion.name == name]
+        blocks[f"Washout {name}"] = ground_left(outline, holes + cuts)
+
+    statements = [portion.statement for portion in portions]
+    for statement in footing_statements(outline, holes):
+        statements.insert(random.randint(0, len(statements)), statement)
+    return Site(statements, blocks)
+
+
+def expect_report(site, loads, options=(), added=(), combined=()):
+    """`added` and `combined` are as random_combinations returns them."""
+    placed = [(f"load {name}", [position]) for name, position in loads.items()]
+    result = run([*added, *site.statements, *placed], *options)
+    has_bearing = any(start.startswith("bearing") for start, _ in added)
+    text, exit_code = report(site.blocks, loads, bool(options), combined, has_bearing)
+    assert result.stdout == text, f"expected:\n{text}\nprinted:\n{result.stdout}{result.stderr}"
+    assert (result.returncode, result.stderr) == (exit_code, "")
+
+
+def check_stray_holes(outline, holes):
+    for hole in holes:
+        if sticks_out(hole, outline):
+            expect_refusal(footing_statements(outline, [hole]), "reaches outside")
+
+
+def check_misses(site):
+    """Each washout that takes no ground is refused, once those before it have been left out."""
+    misses = site.misses()
+    for at, name in enumerate(misses):
+        expect_refusal(site.without(misses[:at]).statements, f"the washout {name} takes no ground")
+
+
+def check_loads(site, loads):
+    # Each run lists the shapes anew, and the third has to exit with 0.
+    expect_report(site, loads)
+    expect_report(site, loads, ["--rounded"])
+    expect_report(site, site.safe_loads(loads))
+
+
+def with_limits(names, added, combined):
+    """Returns the statements and the combinations, with one more limit for each of the names."""
+    spare = Fraction(random.randint(1, 4000), 4)
+    return (added + [(f"bearing {name} {spell(spare)}", []) for name in names],
+            [(name, total, spare if name in names else limit) for name, total, limit in combined])
+
+
+def check_combinations(site, loads):
+    grounds = list(filter(None, site.blocks.values()))
+    added, combined = random_combinations(site.blocks["Full support"], grounds, loads)
+    unlimited = [name for name, _, limit in combined if not limit]
+    if 0 < len(unlimited) < len(combined):
+        expect_refusal(added + site.statements, f"the combination {unlimited[0]} needs a limit")
+        added, combined = with_limits(unlimited, added, combined)
+    expect_report(site, site.safe_loads(loads), random.choice([[], ["--rounded"]]), added, combined)
+
+
+def random_washout(name, reach, scale):
+    shape = random_polygon(reach, scale)
+    return Portion(name, shape, (f"washout {name}", shape))
+
+
+def random_washouts(reach, scale):
+    names = ["flood"] * random.randint(1, 3) + random.sample(["scour", "ice"], random.randint(0, 2))
+    random.shuffle(names)
+    return [random_washout(name, reach, scale) for name in names]
 
 
 def check_footing():
     # On the coarse grid, corners and edges often coincide.
     reach, scale = random.choice([(2, 1), (4, 1), (30, 7), (30, 8)])
     outline = random_polygon(reach, scale)
-    holes = [random_polygon(reach, 2 * scale) for _ in range(5)]
-    strays = [hole for hole in holes if any(trapezoids(hole, [outline]))]
-    for hole in strays:
-        holes.remove(hole)
-        expect_refusal([("outline", outline), ("hole", hole)], "reaches outside")
+    drawn = [random_polygon(reach, 2 * scale) for _ in range(5)]
+    check_stray_holes(outline, drawn)
 
-    names = ["flood"] * random.randint(1, 3) + random.sample(["scour", "ice"], random.randint(0, 2))
-    random.shuffle(names)
-    washouts = [(name, random_polygon(reach, scale)) for name in names]
-    cases = {"Full support": ground_left(outline, holes)}
-    for name in dict.fromkeys(names):
-        portions = [portion for other, portion in washouts if other == name]
-        cases[f"Washout {name}"] = ground_left(outline, holes + portions)
+    holes = [hole for hole in drawn if not sticks_out(hole, outline)]
+    site = lay_out(outline, holes, random_washouts(reach, scale))
+    check_misses(site)
 
-    statements = [(f"washout {name}", portion) for name, portion in washouts]
-    for shape in [("outline", outline)] + [("hole", hole) for hole in holes]:
-        statements.insert(random.randint(0, len(statements)), shape)
-
-    statements = drop_misses(cases, statements)
-    loads = random_loads(outline, cases.values())
-    safe_loads = {name: load for name, load in loads.items()
-                  if all(ground and ground.check(load)[0] >= 0 for ground in cases.values())}
-
-    def compare(chosen, options, added=(), combined=()):
-        placed = [(f"load {name}", [position]) for name, position in chosen.items()]
-        result = run([*added, *statements, *placed], *options)
-        has_bearing = any(start.startswith("bearing") for start, _ in added)
-        text, exit_code = report(cases, chosen, bool(options), combined, has_bearing)
-        assert result.stdout == text, f"expected:\n{text}\nprinted:\n{result.stdout}{result.stderr}"
-        assert (result.returncode, result.stderr) == (exit_code, "")
-
-    # Each run lists the shapes anew, and the third has to exit with 0.
-    for chosen, options in (loads, []), (loads, ["--rounded"]), (safe_loads, []):
-        compare(chosen, options)
-
-    grounds = list(filter(None, cases.values()))
-    added, combined = random_combinations(cases["Full support"], grounds, loads)
-    unlimited = [name for name, _, limit in combined if not limit]
-    if 0 < len(unlimited) < len(combined):
-        expect_refusal(added + statements, f"the combination {unlimited[0]} needs a limit")
-        spare = Fraction(random.randint(1, 4000), 4)
-        added += [(f"bearing {name} {spell(spare)}", []) for name in unlimited]
-        combined = [(name, total, limit or spare) for name, total, limit in combined]
-    compare(safe_loads, random.choice([[], ["--rounded"]]), added, combined)
+    accepted = site.without(site.misses())
+    loads = random_loads(outline, accepted.blocks.values())
+    check_loads(accepted, loads)
+    check_combinations(accepted, loads)
 
 
 def between(a, b, share):
@@ -474,40 +538,36 @@ def random_turned_outline():
             for shape in (corners, listed)]
 
 
+def random_undercut(corners):
+    """Returns its name, its two ends and its depth."""
+    # Most stretches are on a side, but some go past its ends or across to another.
+    side = random.choice(edges(corners))
+    a, b = (between(*random.choices([side, random.choice(edges(corners))], [5, 1])[0],
+                    Fraction(random.choice([-1, 0, 0, 1, 2, 3, 5, 6, 6, 7]), 6)) for _ in "ab")
+    name = random.choice(["flood", "scour", "ice"])
+    return name, a, b, Fraction(random.randint(1, 9), random.choice([1, 4, 7, 10]))
+
+
 def check_undercuts():
     corners, outline = random_turned_outline()
-    holes = [hole for hole in [random_polygon(2, 2)] if not any(trapezoids(hole, [outline]))]
-    footing = [("outline", outline)] + [("hole", hole) for hole in holes]
-    washout = random_polygon(2, 1)
-    portions = [("flood", washout, ("washout flood", washout))]
+    holes = [hole for hole in [random_polygon(2, 2)] if not sticks_out(hole, outline)]
+    portions = [random_washout("flood", 2, 1)]
     for _ in range(12):
-        # Most stretches are on a side, but some go past its ends or across to another.
-        side = random.choice(edges(corners))
-        a, b = (between(*random.choices([side, random.choice(edges(corners))], [5, 1])[0],
-                        Fraction(random.choice([-1, 0, 0, 1, 2, 3, 5, 6, 6, 7]), 6)) for _ in "ab")
-        name = random.choice(["flood", "scour", "ice"])
-        depth = Fraction(random.randint(1, 9), random.choice([1, 4, 7, 10]))
+        name, a, b, depth = random_undercut(corners)
         ends = " ".join(f"{spell(x)},{spell(y)}" for x, y in (a, b))
         statement = f"undercut {name} {ends} {spell(depth)}", []
         rectangle = undercut_rectangle(outline, a, b, depth)
         if isinstance(rectangle, str):
-            expect_refusal([statement, *footing], rectangle)
+            expect_refusal([statement, *footing_statements(outline, holes)], rectangle)
         else:
-            portions.append((name, rectangle, statement))
+            portions.append(Portion(name, rectangle, statement))
 
     random.shuffle(portions)
-    cases = {"Full support": ground_left(outline, holes)}
-    for name in dict.fromkeys(name for name, _, _ in portions):
-        cuts = [shape for other, shape, _ in portions if other == name]
-        cases[f"Washout {name}"] = ground_left(outline, holes + cuts)
+    site = lay_out(outline, holes, portions)
+    check_misses(site)
 
-    statements = [statement for _, _, statement in portions]
-    for shape in footing:
-        statements.insert(random.randint(0, len(statements)), shape)
-    statements = drop_misses(cases, statements)
-    loads = random_loads(outline, cases.values())
-    result = run(statements + [(f"load {name}", [position]) for name, position in loads.items()])
-    assert (result.stdout, result.returncode) == report(cases, loads, False), result
+    accepted = site.without(site.misses())
+    expect_report(accepted, random_loads(outline, accepted.blocks.values()))
 
 
 def check_seed(seed):
