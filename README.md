@@ -1,16 +1,12 @@
 # Where a Footing Lifts
 
-Computes the exact area, center, second moments and kern of an irregular footing, and checks whether each load would lift a corner. It checks combinations of real forces too, both for lifting and against what the ground can bear. It then repeats all of that with portions of the ground washed away. Pressure is assumed to vary as a flat plane.
+This command tells an engineer whether a load would lift a corner of a footing, such as a bridge pier's, off the ground. You give it the footing's outline, its holes and its loads. It computes the exact area, center and second moments, and the *kern*, which is the region where a load can stand and keep the whole base pressed down. It then repeats all of that for each *washout*, which is a portion of the ground that has been washed away.
 
-Build it with `stet build`, which writes tmp/main.
+It can also check combinations of real forces, both for lifting and against what the ground can bear. It assumes throughout that pressure varies as a flat plane.
 
-    tmp/main examples/pier.txt              # exact fractions, with decimals beside them
-    tmp/main --rounded examples/pier.txt    # decimals only
-    tmp/main - < examples/pier.txt
+## Checking a footing
 
-It exits with 0 if every check passes, 1 if any fails or overloads, 2 if the input is wrong, and 3 if the report couldn't be written. A closed pipe, as after `| head`, gives 3 with no message.
-
-## The input
+The file examples/pier.txt describes a footing with two loads and one washout. Its positions are in millimeters.
 
     # A pier's footing, with a pointed nose upstream and a shaft for a drain.
     outline 0,0 6000,0 8000,2000 6000,4000 0,4000
@@ -22,35 +18,28 @@ It exits with 0 if every check passes, 1 if any fails or overloads, 2 if the inp
     # The river undercuts one side of the nose.
     washout scour 5000,0 9000,0 9000,4000
 
-- A position is `x,y` in millimeters, with no spaces or thousands separators. A number may be whole, a decimal or a fraction: `1200`, `-12.5`, `4000/3`.
-- A `#` starts a comment, which runs to the end of the line.
-- There's one outline, and any number of holes, loads, washouts and [undercuts](#undercuts), and of the statements for [combinations](#combinations). They may come in any order. A shape lists its corners in order, either way round, and may go on over several lines.
-- A statement can't go on after a line that holds only a comment, and the first line that tries to is refused. So to switch a shape off, comment out every line of it. To annotate a long one, use blank lines, or comments after its corners. This can't catch a shape's first line being deleted outright: its other lines then still join the shape above.
-- A load is where the resultant of all the downward forces stands, the footing's own weight included.
-- A washout may reach outside the footing, overlap a hole or cut the support in two. Each is checked by itself, but those with the same name wash away together.
-- A name is refused if its washouts and undercuts together take no ground from under the footing. Touching its edge, or lying in a hole, takes none. One piece may miss if another of that name doesn't. This is reported on the first of their lines, and only if the file has no other mistake.
-- Two washout names that differ only in capital and small letters, such as `Flood` and `flood` or `érosion` and `ÉROSION`, are refused. For this, i, ı, I and İ count as one letter, so `kır` and `kir` are refused too. This doesn't apply to a load's name.
+From the top of this project, build the program and run it on that file:
 
-## Undercuts
+    stet build
+    tmp/main --rounded examples/pier.txt
 
-    undercut NAME X,Y X,Y DEPTH
+It prints this report:
 
-This gives a washout as it was measured: the two ends of the stretch that's undercut, in either order, and how many millimeters it reaches in under the footing, square to the side. On a pad of 6 m by 4 m, these two lines give the same report:
-
-    undercut scour 6000,0 6000,4000 500
-    washout scour 6000,0 6000,4000 5500,4000 5500,0
-
-- Both points lie on one side of the outline, and may be its corners. A side runs from corner to corner, whatever points are listed along it. A hole's sides don't count.
-- The rectangle may reach over a hole or out of the footing.
-- In all else it's a washout. Its block is headed `Washout NAME`, its name follows the same rules, and it washes away together with the washouts and undercuts of that name. It may come before the outline.
-
-It's refused if its depth isn't above 0, or if its points are the same or aren't exactly on one side.
-
-It's also refused on a side whose length is irrational, such as one at 45°. The rectangle's inner corners then aren't fractions, and nothing here is rounded before it's printed. Write a `washout` there, with corners that you've rounded yourself. Level and upright sides always work, and so do slopes such as 3 in 4 or 5 in 12.
-
-## The report
-
-There's a block for full support, and one for each washout. With `--rounded`, the example's ends like this:
+    Full support
+      area (mm^2)       27000000
+      center (mm)       (3598.765, 2000)
+      Ixx (mm^4)        34583333333333.333
+      Iyy (mm^4)        114653292181069.959
+      Ixy (mm^4)        0
+      kern (mm)         (2633.941, 1708.976)
+                        (3598.765, 1359.568)
+                        (4778.731, 2000)
+                        (3598.765, 2640.432)
+                        (2633.941, 2291.024)
+      load dead at (3600, 2000) passes
+        least pressure  0.999
+      load wind at (4300, 1850) passes
+        least pressure  0.171
 
     Washout scour
       area (mm^2)       24750000
@@ -71,18 +60,70 @@ There's a block for full support, and one for each washout. With `--rounded`, th
 
     4 load checks, 1 failed
 
-Ixx, Iyy and Ixy are the integrals of y², x² and xy, measured from the center. The kern's corners are listed counterclockwise. The least pressure is a multiple of the average over the ground that's left, so 1 is even, and below 0 lifts.
+Both loads pass on full support. After the scour, the wind would lift the corner at (0, 4000), so the program exits with 1.
 
-## Combinations
+- The report has a *block* for full support, and one for each washout.
+- Ixx, Iyy and Ixy are the integrals of y², x² and xy, measured from the center. The kern's corners are listed counterclockwise.
+- The least pressure is a multiple of the average over the ground that's left, so 1 is even, and below 0 lifts.
+- A failure names the corner that would lift the most, and any that tie with it. Where no ground is left, every load and combination fails, even one with no force, and no corner is named.
+
+Leave out `--rounded` to get exact fractions, with decimals beside them. Give `-` in place of the file to read standard input.
+
+The program exits with 0 if every check passes, and with 1 if any fails or overloads the ground. If the input is wrong, it names one mistake, prints no report and exits with 2. It exits with 3 if the report couldn't be written. A closed pipe, as after `| head`, gives 3 with no message.
+
+Before you rely on a result, read the [limits](#limits) and [what's proved](#whats-proved-and-whats-tested).
+
+## The input
 
 | Statement | Meaning |
 |-|-|
-| `force NAME V X,Y` | V kN downward at X,Y. |
-| `moment NAME A,B` | Moments in kN m. A presses down the side with greater x, and B the side with greater y. |
-| `weight NAME P` | P kPa over the whole footing, less its holes. A washout takes none of it away. |
-| `combination NAME FACTOR*NAME ...` | The sum of one or more actions, each times its factor. The first `*` ends the factor. |
-| `bearing P` | The greatest pressure allowed, in kPa, for every combination. |
-| `bearing NAME P` | One combination's own limit, in place of that one. |
+| `outline X,Y X,Y X,Y ...` | These are the footing's corners. |
+| `hole X,Y X,Y X,Y ...` | This shape is cut out of the footing. |
+| `load NAME X,Y` | The resultant of all the downward forces stands here, the footing's own weight included. |
+| `washout NAME X,Y X,Y X,Y ...` | The ground under this shape is washed away. |
+
+- A position is `x,y` in millimeters, with no spaces or thousands separators. A number may be whole, a decimal or a fraction: `1200`, `-12.5`, `4000/3`.
+- A `#` starts a comment, which runs to the end of the line.
+- There's one outline, and any number of holes, loads, washouts and [undercuts](#undercuts), and of the statements for [combinations](#combinations). They may come in any order. A shape lists its corners in order, either way round, and may go on over several lines.
+- A shape is refused if it crosses or touches itself, or lists a corner twice, though it may end by repeating its first corner. A hole that reaches outside the outline is refused, and so are holes that leave nothing.
+- A statement can't go on after a line that holds only a comment, and the first line that tries to is refused. So to switch a shape off, comment out every line of it. To annotate a long one, use blank lines, or comments after its corners. This can't catch a shape's first line being deleted outright: its other lines then still join the shape above.
+
+## Washouts
+
+A washout may reach outside the footing, overlap a hole or cut the support in two. Each is checked by itself against the whole footing, but those with the same name wash away together.
+
+- A name is refused if its washouts and undercuts together take no ground from under the footing. Touching its edge, or lying in a hole, takes none. One piece may miss if another of that name doesn't. This is reported on the first of their lines, and only if the file has no other mistake.
+- Two washout names that differ only in capital and small letters, such as `Flood` and `flood` or `érosion` and `ÉROSION`, are refused. For this, i, ı, I and İ count as one letter, so `kır` and `kir` are refused too. This doesn't apply to a load's name.
+
+### Undercuts
+
+    undercut NAME X,Y X,Y DEPTH
+
+An undercut gives a washout as it was measured: the two ends of the stretch that's undercut, in either order, and how many millimeters it reaches in under the footing, square to the side. On a pad of 6 m by 4 m, these two lines give the same report:
+
+    undercut scour 6000,0 6000,4000 500
+    washout scour 6000,0 6000,4000 5500,4000 5500,0
+
+- Both points lie on one side of the outline, and may be its corners. A side runs from corner to corner, whatever points are listed along it. A hole's sides don't count.
+- The rectangle may reach over a hole or out of the footing.
+- In all else it's a washout. Its block is headed `Washout NAME`, its name follows the same rules, and it washes away together with the washouts and undercuts of that name. It may come before the outline.
+
+It's refused if its depth isn't above 0, or if its points are the same or aren't exactly on one side.
+
+It's also refused on a side whose length is irrational, such as one at 45°. The rectangle's inner corners then aren't fractions, and nothing here is rounded before it's printed. Write a `washout` there, with corners that you've rounded yourself. Level and upright sides always work, and so do slopes such as 3 in 4 or 5 in 12.
+
+## Combinations
+
+A load gives only a position, so its pressures are multiples of the average. A combination adds up real forces, so its pressures are in kPa, and can be checked against what the ground can bear.
+
+| Statement | Meaning |
+|-|-|
+| `force NAME V X,Y` | A force of V kN acts downward at X,Y. |
+| `moment NAME A,B` | These are moments in kN m. A presses down the side with greater x, and B the side with greater y. |
+| `weight NAME P` | A weight of P kPa lies over the whole footing, less its holes. A washout takes none of it away. |
+| `combination NAME FACTOR*NAME ...` | This is the sum of one or more actions, each times its factor. The first `*` ends the factor. |
+| `bearing P` | P is the greatest pressure allowed, in kPa, for every combination. |
+| `bearing NAME P` | P is one combination's own limit, in place of that one. |
 
 All the forces, moments and weights with one name add up to an *action*. Any number may be zero or negative, except a limit. Plain loads are never checked against a limit.
 
@@ -151,15 +192,23 @@ After the scour, the same 3,600 kN stands on 22 m², and `service` and `storm` o
 None of these is refused, so watch for them:
 - `moment wind 4,500` means 4 and 500 kN m, and not 4,500. No number has a thousands separator.
 - An action's line that's repeated counts twice.
+- Only a plain `*` is refused in a combination's name. So `combination 1.5×wind 1*dead` has the name `1.5×wind`, and no wind. That goes unnoticed if another combination names the wind.
 - Washout names that differ in an accent or a kind of dash are separate, as `érosion` and `EROSION` are. So are those with look-alike letters from different alphabets, such as a Latin and a Cyrillic A.
 - Draw a washout well past the outline, since a sliver of ground that's left still counts, and its tip is a corner.
 - Long decimals slow a run. Coordinates with 13 decimals have taken 20 to 50 times as long as whole millimeters.
 
 ## What's proved, and what's tested
 
-The proofs cover every run that finishes. They don't rule out a panic or a very long run, and they rely on the library's arithmetic.
+In short, the mechanics are proved, and the steps that feed them are only tested.
 
-Apart from three rules about what's accepted, they don't cover reading the file, gathering a combination's terms, cutting holes and washouts out of the outline, or rounding and laying out the rows. Those are only tested, so each rule below holds for what was read and for the ground that was found.
+- **It's proved** that the properties are exact, that the pressure balances each load and combination, and that each verdict and each worst corner is right. It's also proved that the report has every check, and that the exit code agrees with it.
+- **It's only tested** that the file is read as it was meant, that a combination gets the right terms and limit, that holes and washouts are cut out of the outline correctly, and that the rows are rounded and laid out properly. The tests compare whole reports with those of an independent model.
+
+So each proved rule holds for what was read, and for the ground that was found.
+
+### In detail
+
+The proofs cover every run that finishes. They don't rule out a panic or a very long run, and they rely on the library's arithmetic.
 
 **Proved of each file that's accepted:**
 - No combination's name holds a `*`.
@@ -219,3 +268,9 @@ test/reference.py compares the whole report, byte for byte, with an independent 
 ## Speed
 
 There's no limit on sizes. Each support takes a time that grows with the square of the number of corners, and faster if many slanting sides cross, since the fractions then get very long. A round footing with one washout took about a second with 2,000 corners, and 45 seconds with 15,000. With 600 corners, 200 separate washouts took 9 seconds. An undercut takes about as long as a washout of its rectangle. A million loads on 36 corners took 18 seconds and 360 MB. A million combinations take about two and a half times as long as that many loads, and 1.4 GB.
+
+## Working on it
+
+A change has to pass `stet prove --thorough`, and then `stet test --thorough --scripts`. NOTES.md lists the rules that it has to keep.
+
+Start at `parse` in src/input.stet, which reads a file and decides which mistake is reported. To add a statement, start at `Draft.add` in src/draft.stet. src/report.stet runs the checks and words their results. Each rule's tests are in the .tests file for its subject, such as src/names.tests or src/limits.tests.

@@ -270,6 +270,13 @@ test "a combination with no name is refused, however its first term is mistyped"
     .starts_with("line 5: ")
 }
 
+// README.md warns of this.
+test "a sign that only looks like a * is a part of the name" {
+  design = design_of("{square}{two_forces}combination 1.5×wind 1*dead")
+  action = design.combinations["1.5×wind"].action
+  expect action.on(design.full_support.section).kilonewtons().exact() == "10"
+}
+
 test "a combination whose name has a * can't pass without its wind" with scenarios {
   statements = """
     force dead 3000 3000,2000

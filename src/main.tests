@@ -103,8 +103,52 @@ test "--rounded leaves out the fractions, and hides no failure" with scenarios {
 
 // --- README.md's examples
 
+const pier_file: [u8] = embed "../examples/pier.txt"
+
+test "the README's first example prints the report that it shows" with scenarios {
+  expected = """
+    Full support
+      area (mm^2)       27000000
+      center (mm)       (3598.765, 2000)
+      Ixx (mm^4)        34583333333333.333
+      Iyy (mm^4)        114653292181069.959
+      Ixy (mm^4)        0
+      kern (mm)         (2633.941, 1708.976)
+                        (3598.765, 1359.568)
+                        (4778.731, 2000)
+                        (3598.765, 2640.432)
+                        (2633.941, 2291.024)
+      load dead at (3600, 2000) passes
+        least pressure  0.999
+      load wind at (4300, 1850) passes
+        least pressure  0.171
+
+    Washout scour
+      area (mm^2)       24750000
+      center (mm)       (3324.916, 2079.125)
+      Ixx (mm^4)        31751297699214.366
+      Iyy (mm^4)        91314218574635.241
+      Ixy (mm^4)        5509539842873.176
+      kern (mm)         (2401.457, 2361.547)
+                        (2473.718, 1751.557)
+                        (3209.027, 1411.262)
+                        (4434.557, 2146.076)
+                        (3431.984, 2696.154)
+      load dead at (3600, 2000) passes
+        least pressure  0.592
+      load wind at (4300, 1850) FAILS
+        least pressure  -0.360
+        lifts most at   (0, 4000)
+
+    4 load checks, 1 failed
+
+    """
+  expect run_tool("--rounded pier.txt", files: [("pier.txt", pier_file)])
+    == CommandResult { exit_code: 1, stdout: expected }
+}
+
 // A thorough run also damages this input, which has every part of the format.
-test "the README's example gives the verdicts that it shows" with scenarios {
+test "that example gives the same verdicts when it's written another way" with scenarios {
   pier = """
     outline 0,0 6000,0 8000,2000  # a pointed nose
       6000.0,4000 0,8000/2 0,0
