@@ -55,17 +55,18 @@ pub fn parse(lines: [List<u8>]) -> Design {
   outline = draft.outline.take()
     else fail earliest(mistakes) else Mistake { reason: "there's no outline" }
 
-  // The earliest line is blamed, and that may be an undercut or a hole that was read before.
+  // The earliest line is blamed. That may be an undercut's, or a hole's above the first mistake.
   draft.place_undercuts(outline) catch mistake { mistakes.push(mistake) }
   first = earliest(mistakes)
   if first is some(mistake) { draft.holes.retain(hole => hole.line < mistake.position()) }
   footing = build_footing(outline, draft.holes)
   if first is some(mistake) { fail mistake }
 
-  // A washout that takes no ground comes last.
   combinations = draft.combine()
   Draft { loads, washouts, .. } = take draft
   full_support = footing.contact([]) else panic("a footing's holes leave something of it")
+
+  // A washout that takes no ground comes last.
   washed = build_washouts(footing, full_support, washouts)
   Design { footing, full_support, loads, combinations, washouts: washed }
 }

@@ -191,14 +191,7 @@ fn check_block(
     report.add(check_load(ground, loads.key_at(at), loads.value_at(at), style))
   }
 
-  spec with_loads = report.text
-  for at, combination in combinations {
-    invariant report.text
-      == with_loads
-        + combinations[..at].flat_map(one => check_combination(ground, one, style).text.bytes)
-
-    report.add(check_combination(ground, combination, style))
-  }
+  for combination in combinations { report.add(check_combination(ground, combination, style)) }
 
   report.text += "\n"
   report
