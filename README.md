@@ -204,7 +204,7 @@ In short, the mechanics are proved, and the steps that feed them are only tested
 - **It's proved** that the properties are exact, that the pressure balances each load and combination, and that each verdict and each worst corner is right. It's also proved that the report has every check, and that the exit code agrees with it.
 - **It's only tested** that the file is read as it was meant, that a combination gets the right terms and limit, that holes and washouts are cut out of the outline correctly, and that the rows are rounded and laid out properly. The tests compare whole reports with those of an independent model.
 
-So each proved rule holds for what was read, and for the ground that was found.
+So each proved rule holds for what was read, and for the ground that was found. The proofs also rest on a few facts that are checked on every run, and are listed below.
 
 ### In detail
 
@@ -267,7 +267,7 @@ test/reference.py compares the whole report, byte for byte, with an independent 
 
 ## Speed
 
-There's no limit on sizes. Each support takes a time that grows with the square of the number of corners, and faster if many slanting sides cross, since the fractions then get very long. A round footing with one washout took about a second with 2,000 corners, and 45 seconds with 15,000. With 600 corners, 200 separate washouts took 9 seconds. An undercut takes about as long as a washout of its rectangle. A million loads on 36 corners took 18 seconds and 360 MB. A million combinations take about two and a half times as long as that many loads, and 1.4 GB.
+There's no limit on sizes. Each support takes a time that grows with the square of the number of corners, and faster if many slanting sides cross, since the fractions then get very long. A round footing with one washout took about a second with 2,000 corners, and 45 seconds with 15,000. With 600 corners, 200 separate washouts took 9 seconds. An undercut takes about as long as a washout of its rectangle. A million loads on 36 corners took 18 seconds and 360 MB. A million combinations take about two and a half times as long as that many loads, and 1.1 GB.
 
 ## Working on it
 
